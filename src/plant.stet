@@ -1,0 +1,104 @@
+// The plant file: the vessels, the sauce and the job to be done.
+import json { Json }
+import ./sauce_table { SauceTable }
+import ./water
+
+pub type Positive = F64 where it > 0.0, "must be above 0"
+pub type Thickness = F64 where 0.0 < it < 100.0, "must be above 0 and below 100"
+pub type Celsius = F64 where water.coldest <= it <= water.hottest, "must be from 0 to 200"
+
+pub type Name = Text
+  where not it.is_blank(), "can't be blank",
+    not it.char_list().any(character => character.is_unsafe_to_print()), "must be printable"
+
+pub data Feed { rate_kg_h: Positive, brix: Thickness, temperature_c: Celsius }
+pub data Vessel { name: Name, area_m2: Positive, working: Bool = true }
+
+pub data Sauce {
+  scorching_c: F64,
+  solids_specific_heat_kj_kg_k: Positive = 1.84,
+  boiling_point_rise_c: SauceTable,  // by the temperature at which water would boil
+  heat_transfer_w_m2_k: SauceTable,  // by the temperature of the sauce
+}
+  where boiling_point_rise_c.all_values(rise => rise >= 0.0), "has a boiling point rise below 0",
+    heat_transfer_w_m2_k.all_values(coefficient => coefficient > 0.0),
+    "has a heat transfer coefficient that isn't above 0"
+
+pub data Plant {
+  feed: Feed,
+  target_brix: Thickness,
+  steam_supply_c: Celsius,
+  condenser_c: Celsius,
+  vessels: List<Vessel>,  // Steam heats the first, and each one's vapor heats the next.
+  sauce: Sauce,
+}
+
+Plant is Json
+
+// Why a plant file was refused, in words for its author.
+pub data InvalidPlant { message: Text }
+
+// Reads a plant file. Idle vessels are left out, since both the sauce and the vapor bypass them.
+pub fn parse(source: [u8]) -> Plant {
+  claim if succeeds {
+    result.vessels.size > 0 and every vessel in result.vessels { vessel.working }
+  }
+
+  var plant = json.decode_strict<Plant>(source, accepts_non_finite: false) catch e {
+    fail InvalidPlant { message: "{e}" }
+  }
+
+  check_names(plant.vessels)
+  check_job(plant)
+  plant.vessels.retain(vessel => vessel.working)
+  if plant.vessels.is_empty() { fail InvalidPlant { message: "there is no working vessel" } }
+  plant
+}
+
+fn check_names(vessels: [Vessel]) {
+  var names = Set<Text>()
+  for vessel in vessels {
+    if names.has(vessel.name) {
+      fail InvalidPlant { message: "two vessels are named {vessel.name}" }
+    }
+
+    names.add(vessel.name)
+  }
+}
+
+fn check_job(plant: Plant) {
+  if plant.target_brix <= plant.feed.brix {
+    fail InvalidPlant { message: "target_brix must be above the feed's brix" }
+  }
+
+  if plant.steam_supply_c <= plant.condenser_c {
+    fail InvalidPlant { message: "steam_supply_c must be above condenser_c" }
+  }
+
+  check_coverage(plant, "boiling_point_rise_c", plant.sauce.boiling_point_rise_c)
+  check_coverage(plant, "heat_transfer_w_m2_k", plant.sauce.heat_transfer_w_m2_k)
+}
+
+// A table has to span every state that a usable order can reach, so that none is extrapolated.
+fn check_coverage(plant: Plant, name: Str, measured: SauceTable) {
+  if not (measured.covers_brix(plant.feed.brix) and measured.covers_brix(plant.target_brix)) {
+    fail InvalidPlant {
+      message: "{name} must cover {plant.feed.brix} to {plant.target_brix} °Brix",
+    }
+  }
+
+  if not (measured.covers_temperature(plant.condenser_c)
+      and measured.covers_temperature(plant.steam_supply_c)) {
+    fail InvalidPlant {
+      message: "{name} must cover {plant.condenser_c} to {plant.steam_supply_c} °C",
+    }
+  }
+}
+
+// These three are in kg/h.
+pub fn Plant.solids(self) -> F64 { @feed.rate_kg_h * (@feed.brix / 100.0) }
+pub fn Plant.product(self) -> F64 { @feed.rate_kg_h * (@feed.brix / @target_brix) }
+pub fn Plant.water_to_remove(self) -> F64 { @feed.rate_kg_h - @product() }
+
+// The °C that the boiling point rises and the heating surfaces have to share.
+pub fn Plant.available_difference(self) -> F64 { @steam_supply_c - @condenser_c }

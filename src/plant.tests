@@ -1,0 +1,42 @@
+import ./samples { kicap, kicap_file }
+
+test "the example is read, without its idle vessel" {
+  plant = kicap()
+  expect plant.vessels.map(vessel => vessel.name) == ["A", "B", "C"]
+  expect (plant.solids(), plant.product(), plant.water_to_remove()) == (900.0, 1500.0, 3500.0)
+  expect plant.available_difference() == 75.0
+}
+
+// The message for the example with one piece of its text changed.
+fn refusal(from: Str, to: Str) -> Text {
+  _ = parse(kicap_file.replace(from, to)) catch e { return e.message }
+  "accepted"
+}
+
+test "a mistake in one value is named" {
+  expect refusal("5000", "0") == `"feed.rate_kg_h": must be above 0`
+  expect refusal("5000", "1e999").starts_with(`"feed.rate_kg_h": `)
+  expect refusal(": 60", ": 100") == `"target_brix": must be above 0 and below 100`
+  expect refusal(": 120", ": 201") == `"steam_supply_c": must be from 0 to 200`
+  expect refusal(`"B"`, `" "`) == `"vessels[1].name": can't be blank`
+  expect refusal(`"B"`, `"\u001b[2J"`) == `"vessels[1].name": must be printable`
+  expect refusal("working", "wroking").contains("wroking")
+  expect refusal("[0.6]", "[-0.6]") == `"sauce": has a boiling point rise below 0`
+  expect refusal("250,", "0,") == `"sauce": has a heat transfer coefficient that isn't above 0`
+}
+
+test "values that don't fit together are refused" {
+  expect refusal(`"spare"`, `"A"`) == "two vessels are named A"
+  expect refusal(": 60", ": 18") == "target_brix must be above the feed's brix"
+  expect refusal(": 120", ": 45") == "steam_supply_c must be above condenser_c"
+  expect refusal(": 60", ": 71") == "boiling_point_rise_c must cover 18 to 71 °Brix"
+  expect refusal(": 18", ": 9") == "boiling_point_rise_c must cover 9 to 60 °Brix"
+  expect refusal(": 120", ": 131") == "heat_transfer_w_m2_k must cover 45 to 131 °C"
+  expect refusal("[40,", "[46,") == "heat_transfer_w_m2_k must cover 45 to 120 °C"
+}
+
+test "a plant needs a working vessel" {
+  var plant = kicap()
+  for edit vessel in plant.vessels { vessel.working = false }
+  expect parse(json.encode(plant)) fails InvalidPlant { message: "there is no working vessel" }
+}

@@ -1,0 +1,90 @@
+// Decides whether the plant can run an order, and if it can't, why not.
+import ./balance as balances { Balance }
+import ./orders { Order }
+import ./plant as plants { Plant }
+import ./water
+
+// Why an order isn't ranked. None of these holds a flow, so none can be printed for such an order.
+pub type Rejection =
+  | rises_use_up_difference(total_rise: F64)
+  | feed_scorches
+  | steam_too_cool(needed: F64?)
+  | does_not_boil(vessel: Int)
+  | flashes_past_target
+  | scorches(vessel: Int, temperature: F64)
+  | unsolved
+
+pub type Verdict = usable(Balance) | rejected(Rejection)
+
+// What the sauce maker relies on in any balance that they're offered.
+pub spec fn is_usable(plant: Plant, balance: Balance) -> Bool {
+  never_scorches(plant, balance)
+    and balance.total_rise() < plant.steam_supply_c - plant.condenser_c
+    and balance.steam_temperature <= plant.steam_supply_c
+    and balance.steam > 0.0
+    and every stage in balance.stages { stage.vapor > 0.0 }
+}
+
+spec fn never_scorches(plant: Plant, balance: Balance) -> Bool {
+  plant.feed.temperature_c <= plant.sauce.scorching_c and every stage in balance.stages {
+    stage.vapor_temperature + stage.rise <= plant.sauce.scorching_c
+  }
+}
+
+pub fn try_order(plant: Plant, order: Order) -> Verdict {
+  require plant.vessels.size > 0
+
+  // The sauce visits each of the plant's vessels exactly once, in every order that's tried.
+  proved require is_permutation(order.vessels, range_list(0, plant.vessels.size))
+
+  claim if result is :usable(balance) { is_usable(plant, balance) }
+
+  solution = balances.solve(plant, order) else return :rejected(:unsolved)
+  if rejection(plant, solution) is some(reason) { :rejected(reason) } else { :usable(solution) }
+}
+
+// Returns the first reason that applies. Each test is written so that a NaN is rejected.
+fn rejection(plant: Plant, balance: Balance) -> Rejection? {
+  claim (result is none) == is_usable(plant, balance)
+
+  // If the rises use up the difference, that's the reason given, whatever else is wrong.
+  claim if balance.total_rise() >= plant.steam_supply_c - plant.condenser_c {
+    result is some(:rises_use_up_difference(_))
+  }
+
+  if not (balance.total_rise() < plant.available_difference()) {
+    return :rises_use_up_difference(balance.total_rise())
+  }
+
+  if is_scorching(plant, plant.feed.temperature_c) { return :feed_scorches }
+
+  if not (balance.steam_temperature <= plant.steam_supply_c) {
+    return :steam_too_cool(
+      if is_trustworthy(plant, balance) { balance.steam_temperature } else { none }
+    )
+  }
+
+  if balance.stages.find_where(stage => not (stage.vapor > 0.0)) is some(vessel) {
+    return :does_not_boil(vessel)
+  }
+
+  if not (balance.steam > 0.0) { return :flashes_past_target }
+
+  vessel = try balance.stages.find_where(stage => is_scorching(plant, stage.sauce_temperature()))
+  :scorches(vessel, balance.stages[vessel].sauce_temperature())
+}
+
+fn is_scorching(plant: Plant, temperature: F64) -> Bool {
+  not (temperature <= plant.sauce.scorching_c)
+}
+
+// Whether hotter steam would really give this balance, as far as the tables can tell.
+fn is_trustworthy(plant: Plant, balance: Balance) -> Bool {
+  balance.steam > 0.0
+    and balance.steam_temperature <= water.hottest
+    and balance.stages.all(stage => {
+      stage.vapor > 0.0
+        and plant.sauce.boiling_point_rise_c.covers_temperature(stage.vapor_temperature)
+        and plant.sauce.heat_transfer_w_m2_k.covers_temperature(stage.sauce_temperature())
+    })
+}

@@ -1,0 +1,78 @@
+import ./samples { by_brix, kicap, order_of, vessels_of }
+
+// The example, with a sauce that can stand the forward order.
+fn hardy_kicap() -> Plant {
+  var plant = kicap()
+  plant.sauce.scorching_c = 100.0
+  plant
+}
+
+fn forward(plant: Plant) -> Verdict { try_order(plant, Order.forward(plant.vessels.size)) }
+
+fn usable_balance(plant: Plant) -> Balance {
+  :usable(balance) = forward(plant) else panic("the order was rejected")
+  balance
+}
+
+test "the sauce may reach its scorching temperature, but not exceed it" {
+  var plant = hardy_kicap()
+  hottest = usable_balance(plant).stages[0].sauce_temperature()
+  plant.sauce.scorching_c = hottest
+  expect forward(plant) is :usable(_)
+  plant.sauce.scorching_c = hottest - 0.001
+  expect forward(plant) == :rejected(:scorches(0, hottest))
+}
+
+test "the feed can scorch too" {
+  var plant = hardy_kicap()
+  plant.feed.temperature_c = 100.0
+  expect forward(plant) is :usable(_)
+  plant.feed.temperature_c = 100.1
+  expect forward(plant) == :rejected(:feed_scorches)
+}
+
+test "rises that just equal the available difference use it up" {
+  var plant = hardy_kicap()
+  plant.sauce.boiling_point_rise_c = by_brix([(0.0, 10.0), (100.0, 10.0)])
+  plant.steam_supply_c = 75.1
+  expect forward(plant) is :rejected(:steam_too_cool(_))
+  plant.steam_supply_c = 75.0
+  expect forward(plant) == :rejected(:rises_use_up_difference(30.0))
+  plant.sauce.scorching_c = 20.0
+  expect forward(plant) == :rejected(:rises_use_up_difference(30.0))
+}
+
+test "the steam that's said to be needed is enough" {
+  var plant = hardy_kicap()
+  plant.steam_supply_c = 80.0
+  :rejected(:steam_too_cool(some(needed))) = forward(plant) else panic("80 °C is too cool")
+  plant.steam_supply_c = needed + 0.001
+  expect forward(plant) is :usable(_)
+}
+
+test "no steam temperature is named if it's beyond the tables" {
+  var plant = hardy_kicap()
+  plant.feed.rate_kg_h = each(12_000.0, 1e6)
+  expect forward(plant) == :rejected(:steam_too_cool(none))
+}
+
+test "a large cold feed into the last vessel doesn't come to the boil" {
+  var plant = hardy_kicap()
+  plant.feed.temperature_c = 5.0
+  plant.target_brix = 19.0
+  expect try_order(plant, order_of([2, 1, 0])) == :rejected(:does_not_boil(2))
+}
+
+test "a hot feed can flash past the target with no steam" {
+  var plant = hardy_kicap()
+  plant.vessels = vessels_of([40.0])
+  plant.feed.temperature_c = 90.0
+  plant.target_brix = 18.5
+  expect forward(plant) == :rejected(:flashes_past_target)
+}
+
+test "numbers too large to compute with are reported as unsolved" {
+  var plant = hardy_kicap()
+  plant.feed.rate_kg_h = 1e308
+  expect forward(plant) == :rejected(:unsolved)
+}

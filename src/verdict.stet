@@ -14,6 +14,18 @@ pub type Rejection =
   | scorches(vessel: Int, temperature: F64)
   | unsolved
 
+// The kinds of rejection, for counting them.
+pub type Cause = rises | scorching | cool_steam | no_boiling | flashing | unsolved
+
+pub table cause_of(reason: Rejection) -> Cause {
+  :rises_use_up_difference(_)       => :rises
+  :feed_scorches or :scorches(_, _) => :scorching
+  :steam_too_cool(_)                => :cool_steam
+  :does_not_boil(_)                 => :no_boiling
+  :flashes_past_target              => :flashing
+  :unsolved                         => :unsolved
+}
+
 pub type Verdict = usable(Balance) | rejected(Rejection)
 
 // What the sauce maker relies on in any balance that they're offered.

@@ -1,0 +1,35 @@
+import random
+import ./samples { kicap, random_plant }
+
+test "the example's cold feed is best sent backward, and two orders scorch it" {
+  found = compare(kicap(), 24)
+  expect found.ranked.map(entry => entry.order.vessels)
+    == [[2, 1, 0], [2, 0, 1], [1, 2, 0], [0, 2, 1]]
+  expect found.rejected.map(entry => entry.order.vessels) == [[0, 1, 2], [1, 0, 2]]
+  expect found.rejection_counts == Map.of_pairs([(Cause.scorching, 2)])
+}
+
+test "a hot feed is best sent to the hot end" {
+  var plant = kicap()
+  plant.sauce.scorching_c = 120.0
+  plant.feed.temperature_c = 100.0
+  expect compare(plant, 1).ranked[0].order.vessels[0] == 0
+}
+
+test "a short list is the start of the whole one, and every order is counted" {
+  var rng = random.new(u64(each(0..40)))
+  plant = random_plant(edit rng, 4)
+  whole = compare(plant, Int.max_value())
+  listed = whole.ranked.map(entry => entry.order.vessels)
+    + whole.rejected.map(entry => entry.order.vessels)
+  expect listed.size == 24 and Set.of(listed).size == 24
+  expect (whole.usable_count, whole.rejected_count()) == (whole.ranked.size, whole.rejected.size)
+
+  for limit in [1, 2, 5] {
+    expect compare(plant, limit) == Comparison {
+      ..whole,
+      ranked: whole.ranked.first_items(limit),
+      rejected: whole.rejected.first_items(limit),
+    }
+  }
+}

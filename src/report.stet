@@ -1,0 +1,125 @@
+// Puts a comparison into words and tables.
+import unicode { Align }
+import ./comparison { Comparison, Ranked, Rejected }
+import ./orders { Order }
+import ./plant as plants { Plant }
+import ./pumps { Pump }
+import ./verdict { Cause, Rejection }
+
+pub fn write(plant: Plant, found: Comparison) -> Text {
+  var sections: List<Text> = [summary(plant, found)]
+  if not found.ranked.is_empty() { sections.push(ranking(plant, found)) }
+  if not found.rejected.is_empty() { sections.push(rejections(plant, found)) }
+  sections.join("\n")
+}
+
+fn summary(plant: Plant, found: Comparison) -> Text {
+  chain = route(plant, Order.forward(plant.vessels.size).vessels)
+  tried = found.usable_count + found.rejected_count()
+  var text = "Vapor chain: steam → {chain} → condenser\n"
+  text.add("Tried {tried.with_noun("order", "orders")}: {found.usable_count.with_commas()} usable")
+  for cause in Cause.all {
+    if found.rejection_counts.get(cause) is some(count) {
+      text.add(", {count.with_commas()} {describe(cause)}")
+    }
+  }
+
+  text.add(".\n")
+  if found.rejection_counts.get(:rises) == tried {
+    text.add("Boiling point rises use up the available temperature difference of ")
+    text.add("{plant.available_difference().to_fixed(1)} °C, so there are no flows to give.\n")
+  } else if found.usable_count == 0 {
+    text.add("No usable order was found, so there are no flows to give.\n")
+  }
+
+  text
+}
+
+table describe(cause: Cause) -> Str {
+  :rises      => "with no temperature difference left"
+  :scorching  => "scorching the sauce"
+  :cool_steam => "needing hotter steam"
+  :no_boiling => "leaving a vessel off the boil"
+  :flashing   => "flashing past the target"
+  :unsolved   => "unsolved"
+}
+
+fn ranking(plant: Plant, found: Comparison) -> Text {
+  var rows: List<List<Text>> = [
+    ["Rank", "Sauce order", "Steam", "Steam at", "Economy", "Hottest sauce", "Extra pumps"],
+    ["", "", "kg/h", "°C", "kg/kg", "°C"],
+  ]
+
+  for at, entry in found.ranked {
+    balance = entry.balance
+    needed = pumps.extra_pumps(entry.order, balance.stages).map(pump => pump_place(plant, pump))
+    rows.push([
+      "{at + 1}",
+      route(plant, entry.order.vessels),
+      flow(plant, balance.steam),
+      balance.steam_temperature.to_fixed(1),
+      (plant.water_to_remove() / balance.steam).to_fixed(2),
+      hottest_sauce(plant, entry).to_fixed(1),
+      if needed.is_empty() { "none" } else { needed.join(", ") },
+    ])
+  }
+
+  alignments: List<Align> = [:right, :left, :right, :right, :right, :right]
+  "Ranked by steam use\n"
+    + unicode.format_table(rows, alignments)
+    + left_out(found.usable_count - found.ranked.size)
+}
+
+fn hottest_sauce(plant: Plant, entry: Ranked) -> F64 {
+  var hottest: F64 = plant.feed.temperature_c
+  for stage in entry.balance.stages { hottest = max(hottest, stage.sauce_temperature()) }
+  hottest
+}
+
+fn rejections(plant: Plant, found: Comparison) -> Text {
+  var rows = List<List<Text>>()
+  for entry in found.rejected {
+    rows.push([route(plant, entry.order.vessels), explain(plant, entry.reason)])
+  }
+
+  "Rejected\n" + unicode.format_table(rows, []) + left_out(found.rejected_count() - rows.size)
+}
+
+fn explain(plant: Plant, reason: Rejection) -> Text {
+  scorching = "and scorches above {plant.sauce.scorching_c} °C"
+  supply = "the supply's {plant.steam_supply_c} °C"
+  match reason {
+    :rises_use_up_difference(total) => "boiling point rises of {total.to_fixed(1)} °C use up the "
+      + "available {plant.available_difference().to_fixed(1)} °C"
+    :feed_scorches => "the sauce is fed at {plant.feed.temperature_c} °C, {scorching}"
+    :scorches(vessel, temperature) =>
+      "the sauce reaches {rounded_up(temperature)} °C in {plant.vessels[vessel].name}, {scorching}"
+    :steam_too_cool(some(needed)) => "it needs steam at {rounded_up(needed)} °C, above {supply}"
+    :steam_too_cool(none) => "it needs steam above {supply}"
+    :does_not_boil(vessel) => "the sauce wouldn't come to the boil in {plant.vessels[vessel].name}"
+    :flashes_past_target => "the feed's own heat boils off too much, even with no steam"
+    :unsolved => "the solver found no balance, so it isn't known whether this order works"
+  }
+}
+
+fn left_out(count: Int) -> Text {
+  if count == 0 {
+    ""
+  } else {
+    "… and {count.with_commas()} more, which a larger --top shows.\n"
+  }
+}
+
+fn route(plant: Plant, vessels: [Int]) -> Text {
+  vessels.map(vessel => plant.vessels[vessel].name).join(" → ")
+}
+
+fn pump_place(plant: Plant, pump: Pump) -> Text { route(plant, [pump.from, pump.to]) }
+
+// A bench-sized plant gets more decimal places, so that its flows can be told apart.
+fn flow(plant: Plant, amount: F64) -> Text {
+  amount.to_fixed(if plant.feed.rate_kg_h < 100.0 { 3 } else { 1 })
+}
+
+// For a temperature that's over a limit, so that it never seems to be within it.
+fn rounded_up(temperature: F64) -> Text { ((temperature * 10.0).ceil() / 10.0).to_fixed(1) }

@@ -31,6 +31,11 @@ pub data Balance { steam: F64, steam_temperature: F64, stages: List<Stage> }
 
 pub fn Balance.total_rise(self) -> F64 { @stages.sum(stage => stage.rise) }
 
+// The temperature at which the steam or vapor that heats a vessel condenses.
+pub fn Balance.heating_temperature(self, vessel: Int) -> F64 {
+  if vessel == 0 { @steam_temperature } else { @stages[vessel - 1].vapor_temperature }
+}
+
 const seconds_per_hour = 3600.0
 const retries = 30
 

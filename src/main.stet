@@ -19,6 +19,7 @@ type Limit = Int where it >= 1, "must be at least 1"
 data Options {
   plant: cli.FileOrDash,  // the plant's JSON file, or - for standard input
   top: Limit = 24,        // list at most N usable orders and N rejected ones
+  brief: Bool,            // leave out each order's temperatures and flows
 }
 
 Options is cli.Cli { plant as "PLANT" }
@@ -42,7 +43,7 @@ fn main() -> u8 {
   }
 
   found = comparison.compare(plant, options.top)
-  io.with_stdout(print => print(report.write(plant, found))) catch e {
+  io.with_stdout(print => print(report.write(plant, found, options.brief))) catch e {
     return complain(output_lost, "the output is incomplete: {e}")
   }
 

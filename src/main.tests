@@ -19,6 +19,13 @@ test "the example is reported on, from a file or standard input" with scenarios 
   })
 }
 
+test "a brief report stops before the balances" with scenarios {
+  (stdout, _) = kicap_report.cut_text("\nRank 1: ")
+  with_tool(() => {
+    expect run_command("kicap.json --brief") == CommandResult { stdout }
+  })
+}
+
 test "rises that use up the difference are announced, with no flows" with scenarios {
   stdout = """
     Vapor chain: steam → A → B → C → condenser

@@ -6,10 +6,15 @@ import ./plant as plants { Plant }
 import ./pumps { Pump }
 import ./verdict { Cause, Rejection }
 
-pub fn write(plant: Plant, found: Comparison) -> Text {
+// A brief report leaves out the balance of each ranked order.
+pub fn write(plant: Plant, found: Comparison, is_brief: Bool = false) -> Text {
   var sections: List<Text> = [summary(plant, found)]
   if not found.ranked.is_empty() { sections.push(ranking(plant, found)) }
   if not found.rejected.is_empty() { sections.push(rejections(plant, found)) }
+  if not is_brief {
+    for at, entry in found.ranked { sections.push(balance_sheet(plant, at + 1, entry)) }
+  }
+
   sections.join("\n")
 }
 
@@ -100,6 +105,41 @@ fn explain(plant: Plant, reason: Rejection) -> Text {
     :flashes_past_target => "the feed's own heat boils off too much, even with no steam"
     :unsolved => "the solver found no balance, so it isn't known whether this order works"
   }
+}
+
+// Shows each vessel in the order that the sauce visits them, and then the pumps.
+fn balance_sheet(plant: Plant, rank: Int, entry: Ranked) -> Text {
+  var rows: List<List<Text>> = [
+    ["Vessel", "Heated at", "Sauce at", "Pressure", "Rise", "In", "Vapor", "Out", "Out", "Duty"],
+    ["", "°C", "°C", "kPa abs", "°C", "kg/h", "kg/h", "kg/h", "°Brix", "kW"],
+  ]
+
+  stages = entry.balance.stages
+  for vessel in entry.order.vessels {
+    stage = stages[vessel]
+    rows.push([
+      plant.vessels[vessel].name,
+      entry.balance.heating_temperature(vessel).to_fixed(1),
+      stage.sauce_temperature().to_fixed(1),
+      stage.pressure().to_fixed(1),
+      stage.rise.to_fixed(1),
+      flow(plant, stage.inflow),
+      flow(plant, stage.vapor),
+      flow(plant, stage.outflow()),
+      stage.brix.to_fixed(1),
+      flow(plant, stage.duty),
+    ])
+  }
+
+  var text = "Rank {rank}: {route(plant, entry.order.vessels)}, "
+  text.add("with {flow(plant, entry.balance.steam)} kg/h of steam\n")
+  text.add(unicode.format_table(rows, [Align.left] + List.filled(rows[0].size - 1, Align.right)))
+  for pump in pumps.extra_pumps(entry.order, stages) {
+    lift = stages[pump.to].pressure() - stages[pump.from].pressure()
+    text.add("Extra pump: {pump_place(plant, pump)}, against {lift.to_fixed(1)} kPa\n")
+  }
+
+  text
 }
 
 fn left_out(count: Int) -> Text {

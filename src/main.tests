@@ -49,7 +49,7 @@ test "rises that use up the difference in only some orders are counted" with sce
   with_tool(() => {
     run = run_command("- --top 1", input: kicap_file.replace(": 120", ": 56.6"))
     expect run.exit_code == 1
-    expect run.stdout.contains("1 with no temperature difference left, 5 ")
+    expect run.stdout.contains("1 with no temperature difference left, 2 scorching the sauce, 3 ")
     expect run.stdout.contains("No usable order") and not run.stdout.contains("kg/h")
   })
 }

@@ -70,11 +70,8 @@ fn rejection(plant: Plant, balance: Balance) -> Rejection? {
 
   if is_scorching(plant, plant.feed.temperature_c) { return :feed_scorches }
 
-  if not (balance.steam_temperature <= plant.steam_supply_c) {
-    return :steam_too_cool(
-      if is_trustworthy(plant, balance) { balance.steam_temperature } else { none }
-    )
-  }
+  is_steam_enough = balance.steam_temperature <= plant.steam_supply_c
+  if not is_steam_enough and not is_trustworthy(plant, balance) { return :steam_too_cool(none) }
 
   if balance.stages.find_where(stage => not (stage.vapor > 0.0)) is some(vessel) {
     return :does_not_boil(vessel)
@@ -82,8 +79,13 @@ fn rejection(plant: Plant, balance: Balance) -> Rejection? {
 
   if not (balance.steam > 0.0) { return :flashes_past_target }
 
-  vessel = try balance.stages.find_where(stage => is_scorching(plant, stage.sauce_temperature()))
-  :scorches(vessel, balance.stages[vessel].sauce_temperature())
+  // Scorching comes first, so that nobody is sent for hotter steam that would burn the sauce.
+  scorched = balance.stages.find_where(stage => is_scorching(plant, stage.sauce_temperature()))
+  if scorched is some(vessel) {
+    return :scorches(vessel, balance.stages[vessel].sauce_temperature())
+  }
+
+  if is_steam_enough { none } else { :steam_too_cool(balance.steam_temperature) }
 }
 
 fn is_scorching(plant: Plant, temperature: F64) -> Bool {

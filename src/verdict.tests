@@ -35,7 +35,7 @@ test "rises that just equal the available difference use it up" {
   var plant = hardy_kicap()
   plant.sauce.boiling_point_rise_c = by_brix([(0.0, 10.0), (100.0, 10.0)])
   plant.steam_supply_c = 75.1
-  expect forward(plant) is :rejected(:steam_too_cool(_))
+  expect forward(plant) is :rejected(:scorches(0, _))
   plant.steam_supply_c = 75.0
   expect forward(plant) == :rejected(:rises_use_up_difference(30.0))
   plant.sauce.scorching_c = 20.0
@@ -48,6 +48,12 @@ test "the steam that's said to be needed is enough" {
   :rejected(:steam_too_cool(some(needed))) = forward(plant) else panic("80 °C is too cool")
   plant.steam_supply_c = needed + 0.001
   expect forward(plant) is :usable(_)
+}
+
+test "hotter steam isn't suggested for an order that would then scorch" {
+  var plant = kicap()
+  plant.steam_supply_c = 107.0
+  expect forward(plant) is :rejected(:scorches(0, _))
 }
 
 test "no steam temperature is named if it's beyond the tables" {

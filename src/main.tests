@@ -54,6 +54,21 @@ test "rises that use up the difference in only some orders are counted" with sce
   })
 }
 
+test "each other rejection is explained, and small flows get more places" with scenarios {
+  (from, to, line) = each(
+    (`"temperature_c": 30`, `"temperature_c": 96`, "is fed at 96 °C, and scorches above 95 °C"),
+    (": 120", ": 107", "B → C → A  it needs steam at 108.0 °C, above the supply's 107 °C"),
+    ("5000", "50000", "A → B → C  it needs steam above the supply's 120 °C"),
+    (": 60", ": 18.1", "C → B → A  the sauce wouldn't come to the boil in C"),
+    ("5000", "1e308", "A → B → C  the solver found no balance"),
+    ("5000", "5", " 5.000 "),
+  )
+
+  with_tool(() => {
+    expect run_command("-", input: kicap_file.replace(from, to)).stdout.contains(line)
+  })
+}
+
 test "bad input is explained" with scenarios {
   with_tool(() => {
     expect run_command("x") == refused(`"x": no such file or folder`)

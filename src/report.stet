@@ -61,7 +61,7 @@ fn ranking(plant: Plant, found: Comparison) -> Text {
     rows.push([
       "{at + 1}",
       route(plant, entry.order.vessels),
-      flow(plant, balance.steam),
+      rate(plant, balance.steam),
       balance.steam_temperature.to_fixed(1),
       (plant.water_to_remove() / balance.steam).to_fixed(2),
       hottest_sauce(plant, entry).to_fixed(1),
@@ -123,16 +123,16 @@ fn balance_sheet(plant: Plant, rank: Int, entry: Ranked) -> Text {
       stage.sauce_temperature().to_fixed(1),
       stage.pressure().to_fixed(1),
       stage.rise.to_fixed(1),
-      flow(plant, stage.inflow),
-      flow(plant, stage.vapor),
-      flow(plant, stage.outflow()),
+      rate(plant, stage.inflow),
+      rate(plant, stage.vapor),
+      rate(plant, stage.outflow()),
       stage.brix.to_fixed(1),
-      flow(plant, stage.duty),
+      rate(plant, stage.duty),
     ])
   }
 
   var text = "Rank {rank}: {route(plant, entry.order.vessels)}, "
-  text.add("with {flow(plant, entry.balance.steam)} kg/h of steam\n")
+  text.add("with {rate(plant, entry.balance.steam)} kg/h of steam\n")
   text.add(unicode.format_table(rows, [Align.left] + List.filled(rows[0].size - 1, Align.right)))
   for pump in pumps.extra_pumps(entry.order, stages) {
     lift = stages[pump.to].pressure() - stages[pump.from].pressure()
@@ -156,8 +156,9 @@ fn route(plant: Plant, vessels: [Int]) -> Text {
 
 fn pump_place(plant: Plant, pump: Pump) -> Text { route(plant, [pump.from, pump.to]) }
 
-// A bench-sized plant gets more decimal places, so that its flows can be told apart.
-fn flow(plant: Plant, amount: F64) -> Text {
+// For kg/h or kW. A bench-sized plant gets more decimal places, so that its orders can be told
+// apart.
+fn rate(plant: Plant, amount: F64) -> Text {
   amount.to_fixed(if plant.feed.rate_kg_h < 100.0 { 3 } else { 1 })
 }
 

@@ -14,3 +14,12 @@
 5. I'm never offered an order that the plant can't run: one with a negative flow, or that needs hotter steam than I have.
 6. No order is ranked above one that uses less steam.
 7. A pump is shown wherever the sauce moves to a vessel that isn't at a lower pressure, and nowhere else.
+
+## Other rules
+- The sauce may reach its scorching temperature exactly. Rises that exactly equal the available difference use it up.
+- The rises depend on the order, so they're judged for each one, at the balance that would meet the target if the steam were hot enough.
+- An order gets one reason for its rejection. Used-up rises come first, and then a scorching feed. Scorching in a vessel comes before a need for hotter steam, unless that balance is beyond the tables or has a vessel off the boil.
+- The steam temperature that a rejected order needs is named only if the tables reach that far. That and a scorching sauce's temperature are rounded up.
+- Orders are tried in dictionary order of the vessels' places in the file. Ties in steam use, and rejected orders, are listed that way too.
+- Flows have one decimal place, or three if the feed is under 100 kg/h.
+- A plant file with an unknown field, two vessels of one name or no working vessel is refused. So is one whose steam supply isn't hotter than its condenser, or whose target isn't thicker than its feed.

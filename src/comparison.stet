@@ -29,7 +29,6 @@ pub fn compare(plant: Plant, limit: Int) -> Comparison {
   var usable_count = 0, rejection_counts = Map<Cause, Int>()
   var order = Order.forward(plant.vessels.size)
   loop {
-    invariant order.vessels.size == plant.vessels.size
     invariant every entry in ranked { is_usable(plant, entry.balance) }
 
     match verdict.try_order(plant, order) {

@@ -1,4 +1,5 @@
 // Decides whether the plant can run an order, and if it can't, why not.
+import ./audit
 import ./balance as balances { Balance }
 import ./orders { Order }
 import ./plant as plants { Plant }
@@ -51,8 +52,12 @@ pub fn try_order(plant: Plant, order: Order) -> Verdict {
 
   claim if result is :usable(balance) { is_usable(plant, balance) }
 
+  // No balance is offered unless it has passed the audit, for this order.
+  claim if result is :usable(balance) { audit.adds_up(plant, order, balance) }
+
   solution = balances.solve(plant, order) else return :rejected(:unsolved)
-  if rejection(plant, solution) is some(reason) { :rejected(reason) } else { :usable(solution) }
+  if rejection(plant, solution) is some(reason) { return :rejected(reason) }
+  if audit.adds_up(plant, order, solution) { :usable(solution) } else { :rejected(:unsolved) }
 }
 
 // Returns the first reason that applies. Each test is written so that a NaN is rejected.

@@ -7,6 +7,16 @@ fn hardy_kicap() -> Plant {
   plant
 }
 
+// The example's job, with a sauce that boils like water and never scorches.
+fn watery_kicap(areas: [F64]) -> Plant {
+  var plant = kicap()
+  plant.vessels = vessels_of(areas)
+  plant.sauce.scorching_c = 300.0
+  plant.sauce.boiling_point_rise_c = by_brix([(0.0, 0.0), (100.0, 0.0)])
+  plant.sauce.heat_transfer_w_m2_k = by_brix([(0.0, 2000.0), (100.0, 2000.0)])
+  plant
+}
+
 fn forward(plant: Plant) -> Verdict { try_order(plant, Order.forward(plant.vessels.size)) }
 
 fn usable_balance(plant: Plant) -> Balance {
@@ -81,4 +91,26 @@ test "numbers too large to compute with are reported as unsolved" {
   var plant = hardy_kicap()
   plant.feed.rate_kg_h = 1e308
   expect forward(plant) == :rejected(:unsolved)
+}
+
+// The solver caps a heating temperature at 200 °C, which here is also the supply's. It used to
+// offer this order, with over 1,000 kW passing through 0.1 m².
+test "a balance whose surface can't pass its heat isn't offered" {
+  var plant = watery_kicap([1e20, 0.1])
+  plant.steam_supply_c = 200.0
+  expect try_order(plant, order_of([1, 0])) == :rejected(:unsolved)
+}
+
+// The product is lost in the rounding of the other flows. It used to be offered at the wrong °Brix.
+test "a balance that misses the target isn't offered" {
+  var plant = watery_kicap([40.0, 40.0])
+  plant.feed.brix = each(1e-15, 1e-320)
+  expect try_order(plant, order_of([1, 0])) == :rejected(:unsolved)
+}
+
+test "a very thin feed, or a very large vessel, can still be used" {
+  (brix, area) = each((0.0001, 40.0), (18.0, 1e9))
+  var plant = watery_kicap([area, 40.0])
+  plant.feed.brix = brix
+  expect try_order(plant, order_of([1, 0])) is :usable(_)
 }

@@ -44,10 +44,18 @@ pub fn parse(source: [u8]) -> Plant {
     result.vessels.size > 0 and every vessel in result.vessels { vessel.working }
   }
 
-  var plant = json.decode_strict<Plant>(source, accepts_non_finite: false) catch e {
-    fail InvalidPlant { message: "{e}" }
+  // The chain is all of the file's working vessels, in the file's order. Nothing else is changed.
+  claim if succeeds {
+    decode(source) returns file and identical(result, Plant {
+      ..file,
+      vessels: file.vessels.filter(vessel => vessel.working),
+    })
   }
 
+  // A file that can be decoded is accepted if it makes sense, and only then.
+  claim if decode(source) returns file { succeeds == makes_sense(file) }
+
+  var plant = decode(source)
   check_names(plant.vessels)
   check_job(plant)
   plant.vessels.retain(vessel => vessel.working)
@@ -55,9 +63,40 @@ pub fn parse(source: [u8]) -> Plant {
   plant
 }
 
+spec fn makes_sense(file: Plant) -> Bool {
+  file.vessels.any(vessel => vessel.working)
+    and file.vessels.all_distinct(vessel => vessel.name)
+    and file.target_brix > file.feed.brix
+    and file.steam_supply_c > file.condenser_c
+    and spans_job(file, file.sauce.boiling_point_rise_c)
+    and spans_job(file, file.sauce.heat_transfer_w_m2_k)
+}
+
+spec fn spans_job(file: Plant, measured: SauceTable) -> Bool {
+  measured.covers_brix(file.feed.brix)
+    and measured.covers_brix(file.target_brix)
+    and measured.covers_temperature(file.condenser_c)
+    and measured.covers_temperature(file.steam_supply_c)
+}
+
+// The plant as the file has it, with its idle vessels.
+fn decode(source: [u8]) -> Plant {
+  json.decode_strict<Plant>(source, accepts_non_finite: false) catch e {
+    fail InvalidPlant { message: "{e}" }
+  }
+}
+
 fn check_names(vessels: [Vessel]) {
+  claim succeeds == vessels.all_distinct(vessel => vessel.name)
+
   var names = Set<Text>()
-  for vessel in vessels {
+  for at, vessel in vessels {
+    invariant every name: Text {
+      names.has(name) == any earlier in 0..at { vessels[earlier].name == name }
+    }
+
+    invariant vessels[..at].all_distinct(earlier => earlier.name)
+
     if names.has(vessel.name) {
       fail InvalidPlant { message: "two vessels are named {vessel.name}" }
     }

@@ -40,3 +40,19 @@ test "a plant needs a working vessel" {
   for edit vessel in plant.vessels { vessel.working = false }
   expect parse(json.encode(plant)) fails InvalidPlant { message: "there is no working vessel" }
 }
+
+test "the chain is the file's working vessels, in the file's order" {
+  var plant = kicap()
+  plant.vessels = [("D", 30.0), ("A", 10.0), ("C", 40.0), ("B", 20.0)].map(
+    ((name, area_m2)) => Vessel { name, area_m2 }
+  )
+  var expected = List<Vessel>()
+  for edit vessel in plant.vessels {
+    vessel.working = each(true, false)
+    if vessel.working { expected.push(vessel) }
+  }
+
+  if not expected.is_empty() {
+    expect parse(json.encode(plant)) == Plant { ..plant, vessels: expected }
+  }
+}

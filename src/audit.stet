@@ -3,7 +3,7 @@
 // The solver bounds its equations to keep them tame, and measures its errors against the water to
 // remove. So at extremes it can settle on a balance that's wrong. This works from the finished
 // figures alone, and shares none of the solver's equations.
-import ./balance { Balance }
+import ./balance { Balance, Stage }
 import ./orders { Order }
 import ./plant as plants { Plant }
 import ./water
@@ -22,15 +22,27 @@ type Stream { flow: F64, brix: F64, temperature: F64 }
 pub fn adds_up(plant: Plant, order: Order, balance: Balance) -> Bool {
   require order.vessels.size == balance.stages.size == plant.vessels.size, plant.vessels.size > 0
 
+  claim if result {
+    every stage in balance.stages { has_sauce(stage) }
+  }
+
   feed = plant.feed
   var sauce = Stream { flow: feed.rate_kg_h, brix: feed.brix, temperature: feed.temperature_c }
-  for vessel in order.vessels {
+  for step, vessel in order.vessels {
+    invariant sauce.flow > 0.0
+    invariant every done in 0..step { has_sauce(balance.stages[order.vessels[done]]) }
+
     if not vessel_adds_up(plant, balance, vessel, sauce) { return false }
     sauce = leaving(balance, vessel)
   }
 
   is_near(sauce.brix, plant.target_brix, plant.target_brix)
     and balance.stages[balance.stages.size - 1].vapor_temperature == plant.condenser_c
+}
+
+// Some sauce enters the vessel, and some leaves it.
+pub spec fn has_sauce(stage: Stage) -> Bool {
+  stage.inflow > 0.0 and stage.inflow - stage.vapor > 0.0
 }
 
 fn vessel_adds_up(plant: Plant, balance: Balance, vessel: Int, entering: Stream) -> Bool {

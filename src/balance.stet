@@ -36,6 +36,26 @@ pub fn Balance.heating_temperature(self, vessel: Int) -> F64 {
   if vessel == 0 { @steam_temperature } else { @stages[vessel - 1].vapor_temperature }
 }
 
+// There's a stage for each vessel. The feed enters the order's first one, and all that leaves each
+// one enters the next.
+pub spec fn follows(plant: Plant, order: Order, stages: [Stage]) -> Bool {
+  stages.size == plant.vessels.size == order.vessels.size
+    and every step in 0..order.vessels.size { is_fed_in_turn(plant, order, stages, step) }
+}
+
+spec fn is_fed_in_turn(plant: Plant, order: Order, stages: [Stage], step: Int) -> Bool {
+  stages.get(order.vessels.get(step) else -1) is some(stage)
+    and identical(stage.inflow, arriving(plant, order, stages, step))
+}
+
+spec fn arriving(plant: Plant, order: Order, stages: [Stage], step: Int) -> F64 {
+  if order.vessels.get(step - 1) is some(vessel) and stages.get(vessel) is some(previous) {
+    previous.inflow - previous.vapor
+  } else {
+    plant.feed.rate_kg_h
+  }
+}
+
 const seconds_per_hour = 3600.0
 const retries = 30
 
@@ -46,6 +66,8 @@ const typical_latent_heat = 2300.0
 // Returns none if the search finds no solution.
 pub fn solve(plant: Plant, order: Order) -> Balance? {
   require order.vessels.size == plant.vessels.size > 0
+
+  claim if result is some(balance) { follows(plant, order, balance.stages) }
 
   if solve_from(plant, order, even_guess(plant)) is some(found) { return found }
 
@@ -61,6 +83,10 @@ pub fn solve(plant: Plant, order: Order) -> Balance? {
 }
 
 fn solve_from(plant: Plant, order: Order, take guess: List<F64>) -> Balance? {
+  require order.vessels.size == plant.vessels.size
+
+  claim if result is some(balance) { follows(plant, order, balance.stages) }
+
   var stages = List.filled(plant.vessels.size, Stage {})
   solution = try newton.solve(guess, (unknowns, edit errors) => {
     follow_sauce(plant, order, unknowns, edit stages)
@@ -88,10 +114,15 @@ fn even_guess(plant: Plant) -> List<F64> {
 
 // Works out every stage from the unknowns, by following the sauce from the feed to the product.
 fn follow_sauce(plant: Plant, order: Order, unknowns: [F64], edit stages: [Stage]) {
+  claim if stages.size == plant.vessels.size == order.vessels.size { follows(plant, order, stages) }
+
   sauce = plant.sauce
   solids = plant.solids()
   var inflow: F64 = plant.feed.rate_kg_h, inlet_temperature: F64 = plant.feed.temperature_c
-  for vessel in order.vessels {
+  for step, vessel in order.vessels {
+    invariant every done in 0..step { is_fed_in_turn(plant, order, stages, done) }
+    invariant identical(inflow, arriving(plant, order, stages, step))
+
     vapor = unknowns[vessel] * plant.water_to_remove()
     vapor_temperature = if vessel == stages.size - 1 {
       plant.condenser_c

@@ -22,14 +22,14 @@ pub fn Comparison.rejected_count(self) -> Int { @rejection_counts.values().sum()
 pub fn compare(plant: Plant, limit: Int) -> Comparison {
   require plant.vessels.size > 0, limit > 0
 
-  claim every entry in result.ranked { is_usable(plant, entry.balance) }
+  claim every entry in result.ranked { is_usable(plant, entry.order, entry.balance) }
   claim is_by_steam(result.ranked)
 
   var ranked = List<Ranked>(), rejected = List<Rejected>()
   var usable_count = 0, rejection_counts = Map<Cause, Int>()
   var order = Order.forward(plant.vessels.size)
   loop {
-    invariant every entry in ranked { is_usable(plant, entry.balance) }
+    invariant every entry in ranked { is_usable(plant, entry.order, entry.balance) }
 
     match verdict.try_order(plant, order) {
       :usable(found) => {

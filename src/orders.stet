@@ -5,6 +5,9 @@
 pub type Order { pub readonly vessels: List<Int> }
   // The sauce visits each vessel exactly once.
   claim is_permutation(@vessels, range_list(0, @vessels.size))
+  claim every vessel in @vessels { 0 <= vessel < @vessels.size }
+  claim every vessel in 0..@vessels.size { @vessels.has(vessel) }
+  claim @vessels.all_distinct(vessel => vessel)
 
 // The order in which the sauce follows the vapor. It's the first in dictionary order.
 pub fn Order.forward(vessel_count: Size) -> Order {

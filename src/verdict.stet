@@ -29,8 +29,14 @@ pub table cause_of(reason: Rejection) -> Cause {
 
 pub type Verdict = usable(Balance) | rejected(Rejection)
 
-// What the sauce maker relies on in any balance that they're offered.
-pub spec fn is_usable(plant: Plant, balance: Balance) -> Bool {
+// What the sauce maker relies on in any balance that they're offered for an order.
+pub spec fn is_usable(plant: Plant, order: Order, balance: Balance) -> Bool {
+  balances.follows(plant, order, balance.stages)
+    and is_within_limits(plant, balance)
+    and every stage in balance.stages { audit.has_sauce(stage) }
+}
+
+spec fn is_within_limits(plant: Plant, balance: Balance) -> Bool {
   never_scorches(plant, balance)
     and balance.total_rise() < plant.steam_supply_c - plant.condenser_c
     and balance.steam_temperature <= plant.steam_supply_c
@@ -38,10 +44,19 @@ pub spec fn is_usable(plant: Plant, balance: Balance) -> Bool {
     and every stage in balance.stages { stage.vapor > 0.0 }
 }
 
+// A balance that leaves out a working vessel doesn't pass.
 spec fn never_scorches(plant: Plant, balance: Balance) -> Bool {
-  plant.feed.temperature_c <= plant.sauce.scorching_c and every stage in balance.stages {
-    stage.vapor_temperature + stage.rise <= plant.sauce.scorching_c
+  plant.feed.temperature_c <= plant.sauce.scorching_c and every vessel in 0..plant.vessels.size {
+    balance.stages.get(vessel) is some(stage)
+      and stage.vapor_temperature + stage.rise <= plant.sauce.scorching_c
   }
+}
+
+// Whether a balance was found, and its rises leave nothing of the difference between the steam
+// supply and the condenser.
+pub spec fn rises_use_up_difference(plant: Plant, solution: Balance?) -> Bool {
+  solution is some(balance)
+    and not (balance.stages.sum(stage => stage.rise) < plant.steam_supply_c - plant.condenser_c)
 }
 
 pub fn try_order(plant: Plant, order: Order) -> Verdict {
@@ -50,10 +65,23 @@ pub fn try_order(plant: Plant, order: Order) -> Verdict {
   // The sauce visits each of the plant's vessels exactly once, in every order that's tried.
   proved require is_permutation(order.vessels, range_list(0, plant.vessels.size))
 
-  claim if result is :usable(balance) { is_usable(plant, balance) }
+  claim if result is :usable(balance) { is_usable(plant, order, balance) }
 
   // No balance is offered unless it has passed the audit, for this order.
   claim if result is :usable(balance) { audit.adds_up(plant, order, balance) }
+
+  // The balance that's offered is the one that was solved for this order.
+  claim if result is :usable(balance) { identical(balances.solve(plant, order), some(balance)) }
+
+  // An order is offered if its balance is within the limits and passes the audit, and only then.
+  claim (result is :usable(_))
+    == (balances.solve(plant, order) is some(balance)
+      and is_within_limits(plant, balance)
+      and audit.adds_up(plant, order, balance))
+
+  // If the rises use up the difference, that's the reason given, and no flows go with it.
+  claim (result is :rejected(:rises_use_up_difference(_)))
+    == rises_use_up_difference(plant, balances.solve(plant, order))
 
   solution = balances.solve(plant, order) else return :rejected(:unsolved)
   if rejection(plant, solution) is some(reason) { return :rejected(reason) }
@@ -62,7 +90,9 @@ pub fn try_order(plant: Plant, order: Order) -> Verdict {
 
 // Returns the first reason that applies. Each test is written so that a NaN is rejected.
 fn rejection(plant: Plant, balance: Balance) -> Rejection? {
-  claim (result is none) == is_usable(plant, balance)
+  require balance.stages.size == plant.vessels.size
+
+  claim (result is none) == is_within_limits(plant, balance)
 
   // If the rises use up the difference, that's the reason given, whatever else is wrong.
   claim if balance.total_rise() >= plant.steam_supply_c - plant.condenser_c {

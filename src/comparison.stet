@@ -1,18 +1,20 @@
 // Tries every order, and ranks those that the plant can run.
 import ./balance { Balance }
-import ./orders { Order }
+import ./orders { Order, precedes }
 import ./plant as plants { Plant }
-import ./verdict { Cause, Rejection, is_usable }
+import ./verdict { Cause, Rejection, Verdict, is_usable }
 
 pub data Ranked { order: Order, balance: Balance }
 pub data Rejected { order: Order, reason: Rejection }
+pub data Trial { order: Order, outcome: Verdict }
 
 // The counts are of all the orders, though the lists may hold only the first few.
 pub data Comparison {
-  ranked: List<Ranked>,
-  rejected: List<Rejected>,
-  usable_count: Int,
-  rejection_counts: Map<Cause, Int>,
+  ranked: List<Ranked> = [],
+  rejected: List<Rejected> = [],
+  usable_count: Int = 0,
+  rejection_counts: Map<Cause, Int> = Map(),
+  trials: ProofOnly<List<Trial>> = proof_only([]),  // every order that was tried, in turn
 }
 
 pub fn Comparison.rejected_count(self) -> Int { @rejection_counts.values().sum() }
@@ -22,32 +24,65 @@ pub fn Comparison.rejected_count(self) -> Int { @rejection_counts.values().sum()
 pub fn compare(plant: Plant, limit: Int) -> Comparison {
   require plant.vessels.size > 0, limit > 0
 
+  // Every order of the plant's vessels is tried exactly once, and nothing else is.
+  claim has_every_order(plant, result.trials)
+  claim every trial in result.trials {
+    identical(trial.outcome, verdict.try_order(plant, trial.order))
+  }
+
+  claim counts_all(result)
   claim every entry in result.ranked { is_usable(plant, entry.order, entry.balance) }
   claim is_by_steam(result.ranked)
 
-  var ranked = List<Ranked>(), rejected = List<Rejected>()
-  var usable_count = 0, rejection_counts = Map<Cause, Int>()
+  var found = Comparison {}
   var order = Order.forward(plant.vessels.size)
   loop {
-    invariant every entry in ranked { is_usable(plant, entry.order, entry.balance) }
-
-    match verdict.try_order(plant, order) {
-      :usable(found) => {
-        usable_count += 1
-        ranked.push(Ranked { order, balance: found })
-        if ranked.size / 2 >= limit { keep_best(edit ranked, limit) }
-      }
-      :rejected(reason) => {
-        rejection_counts.increment(verdict.cause_of(reason))
-        if rejected.size < limit { rejected.push(Rejected { order, reason }) }
+    invariant order.vessels.size == plant.vessels.size
+    invariant every other: Order {
+      if other.vessels.size == plant.vessels.size {
+        times_tried(found.trials, other)
+          == if precedes(other.vessels, order.vessels) { 1 } else { 0 }
       }
     }
 
+    invariant every trial in found.trials { trial.order.vessels.size == plant.vessels.size }
+    invariant every trial in found.trials {
+      identical(trial.outcome, verdict.try_order(plant, trial.order))
+    }
+
+    invariant counts_all(found)
+    invariant every entry in found.ranked { is_usable(plant, entry.order, entry.balance) }
+
+    found.record(order, verdict.try_order(plant, order), limit)
     if not order.advance() { break }
   }
 
-  keep_best(edit ranked, limit)
-  Comparison { ranked, rejected, usable_count, rejection_counts }
+  keep_best(edit found.ranked, limit)
+  found
+}
+
+pub spec fn has_every_order(plant: Plant, trials: [Trial]) -> Bool {
+  trials.all(trial => trial.order.vessels.size == plant.vessels.size) and every order: Order {
+    if order.vessels.size == plant.vessels.size { times_tried(trials, order) == 1 }
+  }
+}
+
+spec fn times_tried(trials: [Trial], order: Order) -> Int {
+  trials.count(trial => trial.order.vessels == order.vessels)
+}
+
+// Each trial is counted once, as usable or under the cause of its rejection.
+pub spec fn counts_all(found: Comparison) -> Bool {
+  found.usable_count == found.trials.count(trial => trial.outcome is :usable(_))
+    and found.usable_count + found.rejection_counts.values().sum() == found.trials.size
+    and every cause: Cause {
+      (found.rejection_counts.get(cause) else 0)
+        == found.trials.count(trial => is_rejected_for(trial, cause))
+    }
+}
+
+pub spec fn is_rejected_for(trial: Trial, cause: Cause) -> Bool {
+  trial.outcome is :rejected(reason) and verdict.cause_of(reason) == cause
 }
 
 // No order is above one that uses less steam.
@@ -59,8 +94,33 @@ spec fn is_by_steam(ranked: [Ranked]) -> Bool {
   }
 }
 
+fn Comparison.record(edit self, order: Order, take outcome: Verdict, limit: Int) {
+  require limit > 0
+
+  claim identical(@trials, old @trials + [Trial { order, outcome: old outcome }])
+  claim if counts_all(old self) { counts_all(self) }
+
+  @trials = proof_only(@trials + [Trial { order, outcome }])
+  match take outcome {
+    :usable(balance) => {
+      @usable_count += 1
+      @ranked.push(Ranked { order, balance })
+      if @ranked.size / 2 >= limit { keep_best(edit @ranked, limit) }
+    }
+    :rejected(reason) => {
+      @rejection_counts.get_or_insert(verdict.cause_of(reason), 0) += 1
+      if @rejected.size < limit { @rejected.push(Rejected { order, reason }) }
+    }
+  }
+}
+
 // The sort is stable, so orders that tie stay as they were tried.
 fn keep_best(edit ranked: List<Ranked>, limit: Int) {
+  claim is_by_steam(ranked)
+  claim every entry in ranked {
+    any earlier in old ranked { identical(entry, earlier) }
+  }
+
   ranked.sort_by(entry => entry.balance.steam)
   ranked.truncate(limit)
 }

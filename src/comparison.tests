@@ -26,10 +26,10 @@ test "a short list is the start of the whole one, and every order is counted" {
   expect (whole.usable_count, whole.rejected_count()) == (whole.ranked.size, whole.rejected.size)
 
   for limit in [1, 2, 5] {
-    expect compare(plant, limit) == Comparison {
-      ..whole,
-      ranked: whole.ranked.first_items(limit),
-      rejected: whole.rejected.first_items(limit),
-    }
+    short = compare(plant, limit)
+    expect short.ranked == whole.ranked.first_items(limit)
+    expect short.rejected == whole.rejected.first_items(limit)
+    expect short.usable_count == whole.usable_count
+    expect short.rejection_counts == whole.rejection_counts
   }
 }

@@ -1,4 +1,6 @@
 // Tries every order, and ranks those that the plant can run.
+part proofs/comparison
+
 import ./balance { Balance }
 import ./orders { Order, precedes }
 import ./plant as plants { Plant }
@@ -34,6 +36,16 @@ pub fn compare(plant: Plant, limit: Int) -> Comparison {
   claim every entry in result.ranked { is_usable(plant, entry.order, entry.balance) }
   claim is_by_steam(result.ranked)
 
+  // The ranking is as long as it may be, and has usable orders, each once and with its own balance.
+  claim result.ranked.size == min(result.usable_count, limit)
+  claim is_from_trials(result.ranked, result.trials)
+
+  // A usable order that's left out uses no less steam than any that's shown.
+  claim leaves_out_no_better(result.ranked, result.trials)
+
+  // The rejected orders that are listed are the first that were tried, each with its own reason.
+  claim lists_first_rejected(result, limit)
+
   var found = Comparison {}
   var order = Order.forward(plant.vessels.size)
   loop {
@@ -52,12 +64,18 @@ pub fn compare(plant: Plant, limit: Int) -> Comparison {
 
     invariant counts_all(found)
     invariant every entry in found.ranked { is_usable(plant, entry.order, entry.balance) }
+    invariant min(found.usable_count, limit) <= found.ranked.size <= found.usable_count
+    invariant is_from_trials(found.ranked, found.trials)
+    invariant has_contenders(found.ranked, found.trials, limit)
+    invariant lists_first_rejected(found, limit)
 
+    prove times_tried(found.trials, order) == 0
     found.record(order, verdict.try_order(plant, order), limit)
     if not order.advance() { break }
   }
 
   keep_best(edit found.ranked, limit)
+  proof contenders_are_best(found.ranked, found.trials, limit)
   found
 }
 
@@ -94,11 +112,51 @@ spec fn is_by_steam(ranked: [Ranked]) -> Bool {
   }
 }
 
+spec fn is_entry_for(entry: Ranked, trial: Trial) -> Bool {
+  entry.order == trial.order
+    and trial.outcome is :usable(balance)
+    and identical(entry.balance, balance)
+}
+
+pub spec fn is_from_trials(ranked: [Ranked], trials: [Trial]) -> Bool {
+  ranked.all_distinct(entry => entry.order) and every entry in ranked {
+    any trial in trials { is_entry_for(entry, trial) }
+  }
+}
+
+pub spec fn leaves_out_no_better(ranked: [Ranked], trials: [Trial]) -> Bool {
+  every trial in trials {
+    if trial.outcome is :usable(balance) {
+      ranked.any(entry => is_entry_for(entry, trial))
+        or ranked.all(entry => entry.balance.steam <= balance.steam)
+    }
+  }
+}
+
+pub spec fn lists_first_rejected(found: Comparison, limit: Int) -> Bool {
+  rejected = found.trials.filter(trial => trial.outcome is :rejected(_))
+  found.rejected.size == min(rejected.size, limit) and every at, entry in found.rejected {
+    entry.order == rejected[at].order
+      and rejected[at].outcome is :rejected(reason)
+      and identical(entry.reason, reason)
+  }
+}
+
 fn Comparison.record(edit self, order: Order, take outcome: Verdict, limit: Int) {
   require limit > 0
+  proved require every entry in @ranked { entry.balance.steam > 0.0 }
+  proved require if outcome is :usable(balance) { balance.steam > 0.0 }
 
   claim identical(@trials, old @trials + [Trial { order, outcome: old outcome }])
   claim if counts_all(old self) { counts_all(self) }
+  claim if lists_first_rejected(old self, limit) { lists_first_rejected(self, limit) }
+  claim if is_from_trials(old @ranked, old @trials) and times_tried(old @trials, order) == 0 {
+    is_from_trials(@ranked, @trials)
+  }
+
+  claim if has_contenders(old @ranked, old @trials, limit) {
+    has_contenders(@ranked, @trials, limit)
+  }
 
   @trials = proof_only(@trials + [Trial { order, outcome }])
   match take outcome {
@@ -116,11 +174,38 @@ fn Comparison.record(edit self, order: Order, take outcome: Verdict, limit: Int)
 
 // The sort is stable, so orders that tie stay as they were tried.
 fn keep_best(edit ranked: List<Ranked>, limit: Int) {
+  require limit > 0
+  proved require every entry in ranked { entry.balance.steam > 0.0 }  // So none is a NaN.
+
   claim is_by_steam(ranked)
+  claim ranked.size == min(old ranked.size, limit)
+  claim if (old ranked).all_distinct(entry => entry.order) {
+    ranked.all_distinct(entry => entry.order)
+  }
+
+  claim every steam: F64 {
+    if is_outranked(steam, old ranked, limit) { is_outranked(steam, ranked, limit) }
+  }
+
+  claim every earlier in old ranked {
+    ranked.any(entry => identical(entry, earlier))
+      or is_outranked(earlier.balance.steam, ranked, limit)
+  }
+
   claim every entry in ranked {
     any earlier in old ranked { identical(entry, earlier) }
   }
 
   ranked.sort_by(entry => entry.balance.steam)
+  prove every steam: F64 {
+    if is_outranked(steam, old ranked, limit) { is_outranked(steam, ranked[..limit], limit) }
+  } by {
+    best_come_first(ranked, steam, limit)
+  }
+
+  prove every at in limit..ranked.size {
+    is_outranked(ranked[at].balance.steam, ranked[..limit], limit)
+  }
+
   ranked.truncate(limit)
 }

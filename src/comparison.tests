@@ -33,3 +33,19 @@ test "a short list is the start of the whole one, and every order is counted" {
     expect short.rejection_counts == whole.rejection_counts
   }
 }
+
+// With a short list, the ties are sorted and cut several times along the way.
+test "orders that tie in steam use stay in the order that they were tried" {
+  limit = each(1..=24)
+  var found = Comparison {}, order = Order.forward(4)
+  var best = List<Order>(), others = List<Order>()
+  for at in 0..24 {
+    steam = if at % 3 == 1 { 1.0 } else { 2.0 }
+    if steam == 1.0 { best.push(order) } else { others.push(order) }
+    found.record(order, :usable(Balance { steam, steam_temperature: 100.0, stages: [] }), limit)
+    _ = order.advance()
+  }
+
+  keep_best(edit found.ranked, limit)
+  expect found.ranked.map(entry => entry.order) == (best + others).first_items(limit)
+}

@@ -1,4 +1,6 @@
 // Puts a comparison into words and tables.
+part proofs/report
+
 import unicode { Align }
 import ./comparison { Comparison, Ranked, Rejected }
 import ./orders { Order }
@@ -8,13 +10,34 @@ import ./verdict { Cause, Rejection }
 
 // A brief report leaves out the balance of each ranked order.
 pub fn write(plant: Plant, found: Comparison, is_brief: Bool = false) -> Text {
+  // The ranking is printed, and so is each ranked order's sheet unless the report is brief.
+  claim if not found.ranked.is_empty() { result.contains(ranking(plant, found)) }
+  claim every at, entry in found.ranked {
+    is_brief or result.contains(balance_sheet(plant, at + 1, entry))
+  }
+
+  // Pumps are only named for the ranking, and for the sheets of ranked orders.
+  claim never uses pump_place except [ranking, balance_sheet]
+  claim before balance_sheet(_, rank, entry) {
+    found.ranked.get(rank - 1) is some(ranked) and identical(entry, ranked)
+  }
+
   var sections: List<Text> = [summary(plant, found)]
   if not found.ranked.is_empty() { sections.push(ranking(plant, found)) }
   if not found.rejected.is_empty() { sections.push(rejections(plant, found)) }
   if not is_brief {
-    for at, entry in found.ranked { sections.push(balance_sheet(plant, at + 1, entry)) }
+    spec first_sheet = sections.size
+    for at, entry in found.ranked {
+      invariant sections.size == first_sheet + at
+      invariant every done in 0..at {
+        sections[first_sheet + done] == balance_sheet(plant, done + 1, found.ranked[done])
+      }
+
+      sections.push(balance_sheet(plant, at + 1, entry))
+    }
   }
 
+  proof joined_has_each(sections.map(section => section.bytes), "\n")
   sections.join("\n")
 }
 
@@ -50,6 +73,19 @@ table describe(cause: Cause) -> Str {
 }
 
 fn ranking(plant: Plant, found: Comparison) -> Text {
+  // Each ranked order has a row, in turn, with its own steam and pumps.
+  claim any unicode.format_table(rows, _) returned table_text {
+    result.contains(table_text)
+      and rows.size == 2 + found.ranked.size
+      and every at, entry in found.ranked {
+        rows[2 + at].size == 7
+          and rows[2 + at][1] == route(plant, entry.order.vessels)
+          and rows[2 + at][2] == rate(plant, entry.balance.steam)
+          and rows[2 + at][6]
+            == pump_list(plant, pumps.extra_pumps(entry.order, entry.balance.stages))
+      }
+  }
+
   var rows: List<List<Text>> = [
     ["Rank", "Sauce order", "Steam", "Steam at", "Economy", "Hottest sauce", "Extra pumps"],
     ["", "", "kg/h", "°C", "kg/kg", "°C"],
@@ -57,7 +93,6 @@ fn ranking(plant: Plant, found: Comparison) -> Text {
 
   for at, entry in found.ranked {
     balance = entry.balance
-    needed = pumps.extra_pumps(entry.order, balance.stages).map(pump => pump_place(plant, pump))
     rows.push([
       "{at + 1}",
       route(plant, entry.order.vessels),
@@ -65,7 +100,7 @@ fn ranking(plant: Plant, found: Comparison) -> Text {
       balance.steam_temperature.to_fixed(1),
       (plant.water_to_remove() / balance.steam).to_fixed(2),
       hottest_sauce(plant, entry).to_fixed(1),
-      if needed.is_empty() { "none" } else { needed.join(", ") },
+      pump_list(plant, pumps.extra_pumps(entry.order, balance.stages)),
     ])
   }
 
@@ -73,6 +108,10 @@ fn ranking(plant: Plant, found: Comparison) -> Text {
   "Ranked by steam use\n"
     + unicode.format_table(rows, alignments)
     + left_out(found.usable_count - found.ranked.size)
+}
+
+fn pump_list(plant: Plant, needed: [Pump]) -> Text {
+  if needed.is_empty() { "none" } else { needed.map(pump => pump_place(plant, pump)).join(", ") }
 }
 
 fn hottest_sauce(plant: Plant, entry: Ranked) -> F64 {
@@ -109,6 +148,10 @@ fn explain(plant: Plant, reason: Rejection) -> Text {
 
 // Shows each vessel in the order that the sauce visits them, and then the pumps.
 fn balance_sheet(plant: Plant, rank: Int, entry: Ranked) -> Text {
+  // It ends with a line for each pump that's needed, and names no other.
+  claim result.ends_with(pump_lines(plant, entry))
+  claim never uses pump_place except [pump_lines]
+
   var rows: List<List<Text>> = [
     ["Vessel", "Heated at", "Sauce at", "Pressure", "Rise", "In", "Vapor", "Out", "Out", "Duty"],
     ["", "°C", "°C", "kPa abs", "°C", "kg/h", "kg/h", "kg/h", "°Brix", "kW"],
@@ -134,12 +177,29 @@ fn balance_sheet(plant: Plant, rank: Int, entry: Ranked) -> Text {
   var text = "Rank {rank}: {route(plant, entry.order.vessels)}, "
   text.add("with {rate(plant, entry.balance.steam)} kg/h of steam\n")
   text.add(unicode.format_table(rows, [Align.left] + List.filled(rows[0].size - 1, Align.right)))
-  for pump in pumps.extra_pumps(entry.order, stages) {
-    lift = stages[pump.to].pressure() - stages[pump.from].pressure()
-    text.add("Extra pump: {pump_place(plant, pump)}, against {lift.to_fixed(1)} kPa\n")
+  text + pump_lines(plant, entry)
+}
+
+fn pump_lines(plant: Plant, entry: Ranked) -> Text {
+  claim result == pumps.extra_pumps(entry.order, entry.balance.stages)
+    .flat_map(pump => pump_line(plant, entry, pump).bytes)
+
+  var text = ""
+  for pump in pumps.extra_pumps(entry.order, entry.balance.stages) {
+    text.add(pump_line(plant, entry, pump))
   }
 
   text
+}
+
+fn pump_line(plant: Plant, entry: Ranked, pump: Pump) -> Text {
+  claim result.starts_with(
+    "Extra pump: {plant.vessels[pump.from].name} → {plant.vessels[pump.to].name}, "
+  )
+
+  stages = entry.balance.stages
+  lift = stages[pump.to].pressure() - stages[pump.from].pressure()
+  "Extra pump: {pump_place(plant, pump)}, against {lift.to_fixed(1)} kPa\n"
 }
 
 fn left_out(count: Int) -> Text {
@@ -154,7 +214,11 @@ fn route(plant: Plant, vessels: [Int]) -> Text {
   vessels.map(vessel => plant.vessels[vessel].name).join(" → ")
 }
 
-fn pump_place(plant: Plant, pump: Pump) -> Text { route(plant, [pump.from, pump.to]) }
+fn pump_place(plant: Plant, pump: Pump) -> Text {
+  claim result == "{plant.vessels[pump.from].name} → {plant.vessels[pump.to].name}"
+
+  route(plant, [pump.from, pump.to])
+}
 
 // For kg/h or kW. A bench-sized plant gets more decimal places, so that its orders can be told
 // apart.

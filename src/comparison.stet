@@ -1,7 +1,7 @@
 // Tries every order, and ranks those that the plant can run.
 part proofs/comparison
 
-import ./balance { Balance }
+import ./balance as balances { Balance }
 import ./orders { Order, precedes }
 import ./plant as plants { Plant }
 import ./verdict { Cause, Rejection, Verdict, is_usable }
@@ -32,7 +32,14 @@ pub fn compare(plant: Plant, limit: Int) -> Comparison {
     identical(trial.outcome, verdict.try_order(plant, trial.order))
   }
 
-  claim counts_all(result)
+  claim counts_all(result) and result.trials.size > 0
+
+  // An order is rejected for its rises if they use up the difference, and only then.
+  claim every trial in result.trials {
+    is_rejected_for(trial, :rises)
+      == verdict.rises_use_up_difference(plant, balances.solve(plant, trial.order))
+  }
+
   claim every entry in result.ranked { is_usable(plant, entry.order, entry.balance) }
   claim is_by_steam(result.ranked)
 
@@ -60,6 +67,11 @@ pub fn compare(plant: Plant, limit: Int) -> Comparison {
     invariant every trial in found.trials { trial.order.vessels.size == plant.vessels.size }
     invariant every trial in found.trials {
       identical(trial.outcome, verdict.try_order(plant, trial.order))
+    }
+
+    invariant every trial in found.trials {
+      is_rejected_for(trial, :rises)
+        == verdict.rises_use_up_difference(plant, balances.solve(plant, trial.order))
     }
 
     invariant counts_all(found)

@@ -8,6 +8,8 @@ import ./plant as plants { Plant }
 import ./pumps { Pump }
 import ./verdict { Cause, Rejection }
 
+pub const rises_announcement = "Boiling point rises use up the available temperature difference of "
+
 // A brief report leaves out the balance of each ranked order.
 pub fn write(plant: Plant, found: Comparison, is_brief: Bool = false) -> Text {
   // The ranking is printed, and so is each ranked order's sheet unless the report is brief.
@@ -21,6 +23,13 @@ pub fn write(plant: Plant, found: Comparison, is_brief: Bool = false) -> Text {
   claim before balance_sheet(_, rank, entry) {
     found.ranked.get(rank - 1) is some(ranked) and identical(entry, ranked)
   }
+
+  // If the rises use up the difference in every order, the report says so.
+  claim if is_all_rises(found) { result.contains(rises_announcement) }
+
+  // The rejected orders are printed. With none ranked, no flow is.
+  claim if not found.rejected.is_empty() { result.contains(rejections(plant, found)) }
+  claim if found.ranked.is_empty() { rate never called }
 
   var sections: List<Text> = [summary(plant, found)]
   if not found.ranked.is_empty() { sections.push(ranking(plant, found)) }
@@ -41,7 +50,15 @@ pub fn write(plant: Plant, found: Comparison, is_brief: Bool = false) -> Text {
   sections.join("\n")
 }
 
+pub spec fn is_all_rises(found: Comparison) -> Bool {
+  found.usable_count == 0
+    and found.rejection_counts.get(:rises) is some(count)
+    and count == found.rejection_counts.values().sum()
+}
+
 fn summary(plant: Plant, found: Comparison) -> Text {
+  claim if is_all_rises(found) { result.contains(rises_announcement) }
+
   chain = route(plant, Order.forward(plant.vessels.size).vessels)
   tried = found.usable_count + found.rejected_count()
   var text = "Vapor chain: steam → {chain} → condenser\n"
@@ -54,7 +71,7 @@ fn summary(plant: Plant, found: Comparison) -> Text {
 
   text.add(".\n")
   if found.rejection_counts.get(:rises) == tried {
-    text.add("Boiling point rises use up the available temperature difference of ")
+    text.add(rises_announcement)
     text.add("{plant.available_difference().to_fixed(1)} °C, so there are no flows to give.\n")
   } else if found.usable_count == 0 {
     text.add("No usable order was found, so there are no flows to give.\n")
@@ -121,6 +138,17 @@ fn hottest_sauce(plant: Plant, entry: Ranked) -> F64 {
 }
 
 fn rejections(plant: Plant, found: Comparison) -> Text {
+  // Each listed order has a row, in turn, with its own reason.
+  claim any unicode.format_table(rows, _) returned table_text {
+    result.contains(table_text)
+      and rows.size == found.rejected.size
+      and every at, entry in found.rejected {
+        rows[at].size == 2
+          and rows[at][0] == route(plant, entry.order.vessels)
+          and rows[at][1] == explain(plant, entry.reason)
+      }
+  }
+
   var rows = List<List<Text>>()
   for entry in found.rejected {
     rows.push([route(plant, entry.order.vessels), explain(plant, entry.reason)])
@@ -130,6 +158,8 @@ fn rejections(plant: Plant, found: Comparison) -> Text {
 }
 
 fn explain(plant: Plant, reason: Rejection) -> Text {
+  claim if reason is :rises_use_up_difference(_) { result.starts_with("boiling point rises of ") }
+
   scorching = "and scorches above {plant.sauce.scorching_c} °C"
   supply = "the supply's {plant.steam_supply_c} °C"
   match reason {

@@ -29,6 +29,20 @@ fn complain(exit_code: u8, message: Str) -> u8 {
 }
 
 fn main() -> u8 {
+  // It prints the report on the plant that it read, and nothing else. The exit code says whether
+  // any order is ranked.
+  claim if result == 0 or result == no_usable_order {
+    any cli.read<Options>(_, _, _, _, _) returned options {
+      any io.Reader.read_all returned source {
+        plants.parse(source) returns plant and {
+          found = comparison.compare(plant, options.top)
+          io.printed() == report.write(plant, found, options.brief).bytes
+            and (result == 0) == not found.ranked.is_empty()
+        }
+      }
+    }
+  }
+
   options = cli.read<Options>("evaporate") catch e { return cli.report(e) }
   source = io.reader_or_stdin(options.plant.path()).read_all() catch e {
     return complain(bad_input, "{e}")

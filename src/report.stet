@@ -2,6 +2,7 @@
 part proofs/report
 
 import unicode { Align }
+import ./balance as balances
 import ./comparison { Comparison, Ranked, Rejected }
 import ./orders { Order }
 import ./plant as plants { Plant }
@@ -50,7 +51,32 @@ pub fn write(plant: Plant, found: Comparison, is_brief: Bool = false) -> Text {
   sections.join("\n")
 }
 
-pub spec fn is_all_rises(found: Comparison) -> Bool {
+// From the plant to the page: if the rises use up the difference in every order, the report on it
+// says so, and has no ranking or sheet.
+pub proof fn used_up_rises_are_announced(plant: Plant, limit: Int, is_brief: Bool) {
+  require plant.vessels.size > 0, limit > 0
+  require every order: Order {
+    if order.vessels.size == plant.vessels.size {
+      verdict.rises_use_up_difference(plant, balances.solve(plant, order))
+    }
+  }
+
+  claim if comparison.compare(plant, limit) returns found {
+    if write(plant, found, is_brief) returns text {
+      text.contains(rises_announcement) and found.ranked.is_empty()
+    }
+  }
+
+  if comparison.compare(plant, limit) returns found {
+    prove found.trials.all(trial => comparison.is_rejected_for(trial, :rises))
+    prove found.trials.count(trial => trial.outcome is :usable(_)) == 0
+    prove found.trials.count(trial => comparison.is_rejected_for(trial, :rises))
+      == found.trials.size
+    prove is_all_rises(found)
+  }
+}
+
+spec fn is_all_rises(found: Comparison) -> Bool {
   found.usable_count == 0
     and found.rejection_counts.get(:rises) is some(count)
     and count == found.rejection_counts.values().sum()

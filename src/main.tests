@@ -1,6 +1,7 @@
 // These tests run the real main on a simulated machine.
+import json
 import server/scenarios { CommandResult, run_command }
-import ./samples { kicap_file }
+import ./samples { kicap, kicap_file }
 
 const kicap_report: Str = embed "../examples/kicap.txt"
 
@@ -66,6 +67,26 @@ test "each other rejection is explained, and small flows get more places" with s
 
   with_tool(() => {
     expect run_command("-", input: kicap_file.replace(from, to)).stdout.contains(line)
+  })
+}
+
+test "a feed that flashes past the target is explained" with scenarios {
+  var plant = kicap()
+  plant.vessels.truncate(1)
+  plant.feed.temperature_c = 90.0
+  plant.target_brix = 18.5
+  stdout = """
+    Vapor chain: steam → A → condenser
+    Tried 1 order: 0 usable, 1 flashing past the target.
+    No usable order was found, so there are no flows to give.
+
+    Rejected
+    A  the feed's own heat boils off too much, even with no steam
+
+    """
+
+  with_tool(() => {
+    expect run_command("-", input: json.encode(plant)) == CommandResult { exit_code: 1, stdout }
   })
 }
 

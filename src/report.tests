@@ -1,7 +1,7 @@
 // Reads back the reports of random plants, and checks every figure that's printed.
 import random
 import ./balance { Balance }
-import ./samples { order_of, random_plant }
+import ./samples { between, order_of, random_plant }
 import ./water
 
 // Some of these are bench-sized, and so are printed with more places.
@@ -262,4 +262,20 @@ test "the printed figures add up, to within their rounding" {
   }
 
   expect sheet_count > 1000
+}
+
+// The proof of this only covers orders that the solver finds a balance for. Here the rises are too
+// much even for the thinnest and coolest sauce, which takes no solver to see.
+test "a plant whose rises are hopeless is told so, however it's built" {
+  for seed in 0..1000 {
+    var rng = random.new(u64(seed))
+    var plant = random_plant(edit rng, 1 + seed % 4)
+    least_rise = plant.sauce.boiling_point_rise_c.at(plant.feed.brix, 0.0)
+    plant.steam_supply_c =
+      plant.condenser_c + between(edit rng, 0.01, 0.99) * least_rise * F64(plant.vessels.size)
+
+    report = write(plant, comparison.compare(plant, 24))
+    expect report.contains("Boiling point rises use up the available temperature difference")
+    expect not report.contains("kg/h")
+  }
 }

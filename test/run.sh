@@ -34,3 +34,11 @@ plant 52 | "$PROGRAM" - > out || code=$?
 test "$code" -eq 1
 grep -qF 'Boiling point rises use up the available temperature difference of 7.0' out
 if grep -F 'kg/h' out; then exit 1; fi
+
+# A report that can't be written in full isn't passed off as a success.
+if [ -w /dev/full ]; then
+  code=0
+  "$PROGRAM" hot.json > /dev/full 2> errors || code=$?
+  test "$code" -eq 3
+  grep -qF 'the output is incomplete' errors
+fi

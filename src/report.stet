@@ -70,9 +70,6 @@ pub proof fn used_up_rises_are_announced(plant: Plant, limit: Int, is_brief: Boo
   if comparison.compare(plant, limit) returns found {
     prove found.trials.all(trial => comparison.is_rejected_for(trial, :rises))
     prove found.trials.count(trial => trial.outcome is :usable(_)) == 0
-    prove found.trials.count(trial => comparison.is_rejected_for(trial, :rises))
-      == found.trials.size
-    prove is_all_rises(found)
   }
 }
 

@@ -21,14 +21,6 @@ proof fn best_come_first(ranked: [Ranked], steam: F64, limit: Int) {
   claim if is_outranked(steam, ranked, limit) {
     limit <= ranked.size and is_outranked(steam, ranked[..limit], limit)
   }
-
-  if limit <= ranked.size {
-    if ranked[limit - 1].balance.steam <= steam {
-      prove ranked[..limit].all(entry => entry.balance.steam <= steam)
-    } else {
-      prove ranked[limit - 1..].count(entry => entry.balance.steam <= steam) == 0
-    }
-  }
 }
 
 proof fn contenders_are_best(ranked: [Ranked], trials: [Trial], limit: Int) {

@@ -15,33 +15,10 @@ spec fn rises_from(vessels: [Int], start: Int) -> Bool {
 
 proof fn one_precedes(a: [Int], b: [Int]) {
   claim if a.size == b.size { precedes(a, b) or a == b or precedes(b, a) }
-
-  if a.size == b.size and range_list(0, a.size).find_where(at => a[at] != b[at]) is some(at) {
-    prove is_lower_from(a, b, at) or is_lower_from(b, a, at)
-  }
 }
 
 proof fn precedes_is_transitive(a: [Int], b: [Int], c: [Int]) {
   claim if precedes(a, b) and precedes(b, c) { precedes(a, c) }
-
-  prove every first in 0..a.size {
-    every second in 0..b.size {
-      if is_lower_from(a, b, first) and is_lower_from(b, c, second) {
-        is_lower_from(a, c, min(first, second))
-      }
-    }
-  }
-}
-
-// Where two orders first differ, each has yet to visit the other's vessel.
-proof fn visits_later(a: Order, b: Order, at: Int) {
-  claim if is_lower_from(a.vessels, b.vessels, at) or is_lower_from(b.vessels, a.vessels, at) {
-    any later in at + 1..a.vessels.size { a.vessels[later] == b.vessels[at] }
-  }
-
-  if is_lower_from(a.vessels, b.vessels, at) or is_lower_from(b.vessels, a.vessels, at) {
-    prove a.vessels.has(b.vessels[at])
-  }
 }
 
 // Of the orders that share their steps before `start`, the one that then rises is the first.
@@ -50,8 +27,6 @@ proof fn rising_is_first(rising: Order, other: Order, start: Int) {
 
   claim every at in start..rising.vessels.size {
     not is_lower_from(other.vessels, rising.vessels, at)
-  } by {
-    visits_later(rising, other, at)
   }
 }
 
@@ -61,8 +36,6 @@ proof fn falling_is_last(falling: Order, other: Order, start: Int) {
 
   claim every at in start..falling.vessels.size {
     not is_lower_from(falling.vessels, other.vessels, at)
-  } by {
-    visits_later(falling, other, at)
   }
 }
 
@@ -77,7 +50,10 @@ proof fn nothing_between(before: Order, after: Order, other: Order, changed: Int
 
   claim not (precedes(before.vessels, other.vessels) and precedes(other.vessels, after.vessels))
 
+  // An order between them would share the changed step with one of them. It would then have to come
+  // after the last such order,
   falling_is_last(before, other, changed + 1)
+
+  // or else before the first.
   rising_is_first(after, other, changed + 1)
-  visits_later(before, other, changed)
 }

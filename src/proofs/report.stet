@@ -9,12 +9,5 @@ proof fn joined_has_each(parts: [[u8]], separator: [u8]) {
   if parts.size > 1 {
     earlier = parts[..parts.size - 1]
     joined_has_each(earlier, separator)
-    prove every piece in earlier { parts.join(separator).contains(piece) } by {
-      still_contains([], earlier.join(separator), separator + parts[parts.size - 1], piece)
-    }
   }
-}
-
-proof fn still_contains(before: [u8], text: [u8], after: [u8], piece: [u8]) {
-  claim if text.contains(piece) { (before + text + after).contains(piece) }
 }

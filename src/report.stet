@@ -151,7 +151,11 @@ fn ranking(plant: Plant, found: Comparison) -> Text {
 }
 
 fn pump_list(plant: Plant, needed: [Pump]) -> Text {
-  if needed.is_empty() { "none" } else { needed.map(pump => pump_place(plant, pump)).join(", ") }
+  claim every pump in needed { result.contains(pump_place(plant, pump)) }
+
+  places = needed.map(pump => pump_place(plant, pump))
+  proof joined_has_each(places.map(place => place.bytes), ", ")
+  if places.is_empty() { "none" } else { places.join(", ") }
 }
 
 fn hottest_sauce(plant: Plant, entry: Ranked) -> F64 {

@@ -4,10 +4,10 @@ import ./balance { Balance }
 import ./samples { between, order_of, random_plant }
 import ./water
 
-// Some of these are bench-sized, and so are printed with more places.
+// Some of these are bench-sized, and so are printed with more places. A few have six vessels.
 fn plant_for(seed: Int) -> Plant {
   var rng = random.new(u64(seed))
-  random_plant(edit rng, 1 + seed % 4)
+  random_plant(edit rng, if seed % 100 == 0 { 6 } else { 1 + seed % 4 })
 }
 
 // The cells on each line of the section that starts with `heading`, from the heading on.
@@ -75,7 +75,7 @@ test "each figure is printed beside its own order and vessel" {
         == if more == 0 { "" } else { "… and {more} more, which a larger --top shows." }
     }
 
-    tried = [1, 1, 2, 6, 24][plant.vessels.size].with_noun("order", "orders")
+    tried = [1, 1, 2, 6, 24, 120, 720][plant.vessels.size].with_noun("order", "orders")
     expect report.contains("Tried {tried}: {expected.size} usable")
     expect report.count("kg/h of steam") == shown.size
     expect report.contains("kg/h") == not shown.is_empty()
@@ -139,6 +139,74 @@ fn plain_entry(
   ]
 
   (row, sheet)
+}
+
+// The summary's words for each kind of rejection, in the order that it lists them.
+const kinds: List<Text> = [
+  "with no temperature difference left",
+  "scorching the sauce",
+  "needing hotter steam",
+  "leaving a vessel off the boil",
+  "flashing past the target",
+]
+
+// A rejection's place in `kinds`, and something that its line has to say.
+fn plain_reason(reason: Rejection) -> (Int, Text) {
+  match reason {
+    :rises_use_up_difference(total) => (0, "rises of {total.to_fixed(1)} °C use up")
+    :feed_scorches => (1, "is fed at")
+    :scorches(vessel, _) => (1, "°C in {names_of([vessel])}, and scorches")
+    :steam_too_cool(some(_)) => (2, "needs steam at")
+    :steam_too_cool(none) => (2, "needs steam above")
+    :does_not_boil(vessel) => (3, "to the boil in {names_of([vessel])}")
+    :flashes_past_target => (4, "boils off too much")
+    :unsolved => panic("these plants can all be solved")
+  }
+}
+
+// A plant with room to spare but for its rises, which some orders can afford and others can't.
+fn marginal_plant_for(seed: Int) -> Plant {
+  var plant = plant_for(seed)
+  for edit vessel in plant.vessels { vessel.area_m2 *= 1000.0 }
+  forward = balances.solve(plant, Order.forward(plant.vessels.size)) else panic("it has a solution")
+  plant.steam_supply_c = plant.condenser_c + forward.total_rise()
+  plant
+}
+
+test "each rejected order is counted under its own reason, and listed with it" {
+  var kinds_seen = Set<Int>(), partly_used_up = 0
+  for seed in 0..1000 {
+    plant = if seed % 5 == 1 { marginal_plant_for(seed) } else { plant_for(seed) }
+    report = write(plant, comparison.compare(plant, 5), is_brief: true)
+    rows = section(report, "Rejected")
+    all_orders = arrangements(List.filled_by(plant.vessels.size, vessel => vessel))
+
+    var counts = List.filled(kinds.size, 0)
+    for vessels in all_orders {
+      :rejected(reason) = verdict.try_order(plant, order_of(vessels)) else continue
+      (kind, words) = plain_reason(reason)
+      counts[kind] += 1
+      kinds_seen.add(kind)
+      if counts.sum() <= 5 {
+        expect rows[counts.sum()][0] == names_of(vessels) and rows[counts.sum()][1].contains(words)
+      }
+    }
+
+    var counted = ": {all_orders.size - counts.sum()} usable"
+    for kind, count in counts {
+      if count > 0 { counted.add(", {count} {kinds[kind]}") }
+    }
+
+    expect report.lines()[1].ends_with("{counted}.")
+    if counts.sum() > 5 {
+      expect rows[6][0].starts_with("… and {counts.sum() - 5} more")
+    }
+
+    expect report.contains("Boiling point rises use up") == (counts[0] == all_orders.size)
+    if counts[0] > 0 and counts.sum() < all_orders.size { partly_used_up += 1 }
+  }
+
+  expect kinds_seen.size == kinds.size and partly_used_up > 10
 }
 
 // The range of values that a printed figure may stand for, or that follows from several figures.

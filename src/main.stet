@@ -43,6 +43,15 @@ fn main() -> u8 {
     }
   }
 
+  // It only gives up if the command line, the input or the output fails.
+  claim result == 0
+    or result == no_usable_order
+    or cli.read<Options> failed _
+    or io.reader_or_stdin failed _
+    or io.Reader.read_all failed _
+    or plants.parse failed _
+    or io.with_stdout failed _
+
   options = cli.read<Options>("evaporate") catch e { return cli.report(e) }
   source = io.reader_or_stdin(options.plant.path()).read_all() catch e {
     return complain(bad_input, "{e}")

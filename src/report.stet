@@ -13,7 +13,8 @@ pub const rises_announcement = "Boiling point rises use up the available tempera
 
 // A brief report leaves out the balance of each ranked order.
 pub fn write(plant: Plant, found: Comparison, is_brief: Bool = false) -> Text {
-  // The ranking is printed, and so is each ranked order's sheet unless the report is brief.
+  // It has the summary and the ranking, and each ranked order's sheet unless it's brief.
+  claim result.contains(summary(plant, found))
   claim if not found.ranked.is_empty() { result.contains(ranking(plant, found)) }
   claim every at, entry in found.ranked {
     is_brief or result.contains(balance_sheet(plant, at + 1, entry))

@@ -1,7 +1,7 @@
 // Reads back the reports of random plants, and checks every figure that's printed.
 import random
 import ./balance { Balance }
-import ./samples { between, order_of, random_plant }
+import ./samples { between, by_brix, kicap, order_of, random_plant, stepped_transfer, vessels_of }
 import ./water
 
 // Some of these are bench-sized, and so are printed with more places. A few have six vessels.
@@ -346,4 +346,26 @@ test "a plant whose rises are hopeless is told so, however it's built" {
     expect report.contains("Boiling point rises use up the available temperature difference")
     expect not report.contains("kg/h")
   }
+}
+
+fn announces_rises(plant: Plant) -> Bool {
+  report = write(plant, comparison.compare(plant, 24))
+  report.contains("Boiling point rises use up the available temperature difference")
+    and not report.contains("kg/h")
+}
+
+test "used-up rises are announced for a plant that's hard to solve" {
+  var plant = kicap()
+  plant.feed = plants.Feed { rate_kg_h: 5000.0, brix: 20.0, temperature_c: 20.0 }
+  plant.target_brix = 30.0
+  plant.steam_supply_c = 48.0
+  plant.vessels = vessels_of([20.0, 20.0, 20.0, 20.0])
+  plant.sauce.heat_transfer_w_m2_k = stepped_transfer(95.0, 200.0, 3000.0)
+  expect announces_rises(plant)
+}
+
+test "rises too large to compute with are announced" {
+  var plant = kicap()
+  plant.sauce.boiling_point_rise_c = by_brix([(0.0, 1e300), (100.0, 1e300)])
+  expect announces_rises(plant)
 }

@@ -22,6 +22,16 @@ pub fn by_brix(points: [(F64, F64)]) -> SauceTable {
   SauceTable { rows: points.map(((brix, value)) => Row { brix, values: [value] }) }
 }
 
+// Heat transfer that jumps from `low` to `high` over the 5 °C above `temperature`, and halves by
+// 80 °Brix. Such a step can stall the solver, or give an order more than one balance.
+pub fn stepped_transfer(temperature: F64, low: F64, high: F64) -> SauceTable {
+  values: List<F64> = [low, low, high, high]
+  SauceTable {
+    temperatures_c: [0.0, temperature, temperature + 5.0, 200.0],
+    rows: [Row { brix: 0.0, values }, Row { brix: 80.0, values: values.map(value => value / 2.0) }],
+  }
+}
+
 pub fn vessels_of(areas: [F64]) -> List<Vessel> {
   List.filled_by(areas.size, at => Vessel { name: "V{at + 1}", area_m2: areas[at] })
 }

@@ -93,6 +93,13 @@ test "numbers too large to compute with are reported as unsolved" {
   expect forward(plant) == :rejected(:unsolved)
 }
 
+test "a scorching feed is the reason even if there's no balance" {
+  var plant = hardy_kicap()
+  plant.feed.rate_kg_h = 1e308
+  plant.feed.temperature_c = 100.1
+  expect forward(plant) == :rejected(:feed_scorches)
+}
+
 // The solver caps a heating temperature at 200 °C, which here is also the supply's. It used to
 // offer this order, with over 1,000 kW passing through 0.1 m².
 test "a balance whose surface can't pass its heat isn't offered" {

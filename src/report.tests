@@ -332,9 +332,16 @@ test "the printed figures add up, to within their rounding" {
   expect sheet_count > 1000
 }
 
-// The proof of this only covers orders that the solver finds a balance for. Here the rises are too
-// much even for the thinnest and coolest sauce, which takes no solver to see.
+fn announces_rises(plant: Plant) -> Bool {
+  report = write(plant, comparison.compare(plant, 24))
+  report.contains("Boiling point rises use up the available temperature difference")
+    and not report.contains("kg/h")
+}
+
+// Here the rises are too much even for the thinnest and coolest sauce, which takes no solver to
+// see. So it has to hold for plants that the solver can't cope with too.
 test "a plant whose rises are hopeless is told so, however it's built" {
+  kind = each(0..4)
   for seed in 0..1000 {
     var rng = random.new(u64(seed))
     var plant = random_plant(edit rng, 1 + seed % 4)
@@ -342,16 +349,17 @@ test "a plant whose rises are hopeless is told so, however it's built" {
     plant.steam_supply_c =
       plant.condenser_c + between(edit rng, 0.01, 0.99) * least_rise * F64(plant.vessels.size)
 
-    report = write(plant, comparison.compare(plant, 24))
-    expect report.contains("Boiling point rises use up the available temperature difference")
-    expect not report.contains("kg/h")
-  }
-}
+    huge = 10.0.pow(between(edit rng, 2.0, 308.0))
+    match kind {
+      1 => plant.sauce.heat_transfer_w_m2_k =
+        stepped_transfer(between(edit rng, 50.0, 130.0), 200.0, 3000.0)
+      2 => plant.sauce.boiling_point_rise_c = by_brix([(0.0, huge + 100.0), (100.0, huge + 100.0)])
+      3 => plant.feed.rate_kg_h = huge
+      else => {}
+    }
 
-fn announces_rises(plant: Plant) -> Bool {
-  report = write(plant, comparison.compare(plant, 24))
-  report.contains("Boiling point rises use up the available temperature difference")
-    and not report.contains("kg/h")
+    expect announces_rises(plant)
+  }
 }
 
 test "used-up rises are announced for a plant that's hard to solve" {

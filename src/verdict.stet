@@ -83,6 +83,9 @@ pub fn try_order(plant: Plant, order: Order) -> Verdict {
   claim (result is :rejected(:rises_use_up_difference(_)))
     == rises_use_up_difference(plant, balances.solve(plant, order))
 
+  // Nobody is left wondering about an order whose feed already scorches.
+  claim if result is :rejected(:unsolved) { plant.feed.temperature_c <= plant.sauce.scorching_c }
+
   solution = balances.solve(plant, order) else return :rejected(:unsolved)
   if rejection(plant, solution) is some(reason) { return :rejected(reason) }
   if audit.adds_up(plant, order, solution) { :usable(solution) } else { :rejected(:unsolved) }

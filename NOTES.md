@@ -17,7 +17,7 @@
 
 ## Other rules
 - The sauce may reach its scorching temperature exactly. Rises that exactly equal the available difference use it up.
-- The rises depend on the order, so they're judged for each one, at the balance that would meet the target if the steam were hot enough.
+- The rises depend on the order, so they're judged for each one, at the balance that would meet the target if the steam were hot enough. If no balance is found, they're judged by the least that the table allows, and no total is printed.
 - An order gets one reason for its rejection. Used-up rises come first, and then a scorching feed. Scorching in a vessel comes before a need for hotter steam, unless that balance is beyond the tables or has a vessel off the boil.
 - A balance whose figures don't add up, to a part in a million or a millionth of a degree, is never offered. Its order is reported as unsolved.
 - The steam temperature that a rejected order needs is named only if the tables reach that far. That and a scorching sauce's temperature are rounded up.

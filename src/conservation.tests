@@ -59,6 +59,7 @@ fn audit(plant: Plant, order: Order, balance: Balance) {
   }
 
   expect is_close(brix, plant.target_brix, 100.0)
+  expect balance.total_rise() >= plant.least_total_rise() - 1e-7
   expect balance.stages[balance.stages.size - 1].vapor_temperature == plant.condenser_c
 }
 

@@ -141,3 +141,12 @@ pub fn Plant.water_to_remove(self) -> F64 { @feed.rate_kg_h - @product() }
 
 // The °C that the boiling point rises and the heating surfaces have to share.
 pub fn Plant.available_difference(self) -> F64 { @steam_supply_c - @condenser_c }
+
+// The rises add up to at least this in any order that the plant can run, since one vessel holds the
+// product and the others hold sauce that's no thinner than the feed.
+pub fn Plant.least_total_rise(self) -> F64 {
+  rises = @sauce.boiling_point_rise_c
+  in_product = rises.least(@target_brix, @target_brix, @condenser_c, @steam_supply_c)
+  in_others = rises.least(@feed.brix, @target_brix, @condenser_c, @steam_supply_c)
+  in_product + in_others * F64(@vessels.size - 1)
+}

@@ -5,6 +5,7 @@ test "the example is read, without its idle vessel" {
   expect plant.vessels.map(vessel => vessel.name) == ["A", "B", "C"]
   expect (plant.solids(), plant.product(), plant.water_to_remove()) == (900.0, 1500.0, 3500.0)
   expect plant.available_difference() == 75.0
+  expect (plant.least_total_rise() - (7.15 + 2.0 * 1.24)).abs() < 1e-9
 }
 
 // The message for the example with one piece of its text changed.

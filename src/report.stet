@@ -186,13 +186,19 @@ fn rejections(plant: Plant, found: Comparison) -> Text {
 }
 
 fn explain(plant: Plant, reason: Rejection) -> Text {
-  claim if reason is :rises_use_up_difference(_) { result.starts_with("boiling point rises of ") }
+  claim if reason is :rises_use_up_difference(total) {
+    result.starts_with(
+      if total is none { "boiling point rises use up " } else { "boiling point rises of " }
+    )
+  }
 
+  available = "the available {plant.available_difference().to_fixed(1)} °C"
   scorching = "and scorches above {plant.sauce.scorching_c} °C"
   supply = "the supply's {plant.steam_supply_c} °C"
   match reason {
-    :rises_use_up_difference(total) => "boiling point rises of {total.to_fixed(1)} °C use up the "
-      + "available {plant.available_difference().to_fixed(1)} °C"
+    :rises_use_up_difference(some(total)) =>
+      "boiling point rises of {total.to_fixed(1)} °C use up {available}"
+    :rises_use_up_difference(none) => "boiling point rises use up {available}"
     :feed_scorches => "the sauce is fed at {plant.feed.temperature_c} °C, {scorching}"
     :scorches(vessel, temperature) =>
       "the sauce reaches {rounded_up(temperature)} °C in {plant.vessels[vessel].name}, {scorching}"

@@ -153,14 +153,14 @@ const kinds: List<Text> = [
 // A rejection's place in `kinds`, and something that its line has to say.
 fn plain_reason(reason: Rejection) -> (Int, Text) {
   match reason {
-    :rises_use_up_difference(total) => (0, "rises of {total.to_fixed(1)} °C use up")
+    :rises_use_up_difference(some(total)) => (0, "rises of {total.to_fixed(1)} °C use up")
     :feed_scorches => (1, "is fed at")
     :scorches(vessel, _) => (1, "°C in {names_of([vessel])}, and scorches")
     :steam_too_cool(some(_)) => (2, "needs steam at")
     :steam_too_cool(none) => (2, "needs steam above")
     :does_not_boil(vessel) => (3, "to the boil in {names_of([vessel])}")
     :flashes_past_target => (4, "boils off too much")
-    :unsolved => panic("these plants can all be solved")
+    :unsolved | :rises_use_up_difference(none) => panic("these plants can all be solved")
   }
 }
 
@@ -342,7 +342,8 @@ fn announces_rises(plant: Plant) -> Bool {
 // see. So it has to hold for plants that the solver can't cope with too.
 test "a plant whose rises are hopeless is told so, however it's built" {
   kind = each(0..4)
-  for seed in 0..1000 {
+  plant_count = if kind < 2 { 1000 } else { 40 }  // A search that fails takes far longer.
+  for seed in 0..plant_count {
     var rng = random.new(u64(seed))
     var plant = random_plant(edit rng, 1 + seed % 4)
     least_rise = plant.sauce.boiling_point_rise_c.at(plant.feed.brix, 0.0)
@@ -376,4 +377,6 @@ test "rises too large to compute with are announced" {
   var plant = kicap()
   plant.sauce.boiling_point_rise_c = by_brix([(0.0, 1e300), (100.0, 1e300)])
   expect announces_rises(plant)
+  expect write(plant, comparison.compare(plant, 1))
+    .contains("A → B → C  boiling point rises use up the available 75.0 °C\n")
 }

@@ -49,6 +49,22 @@ pub fn SauceTable.at(self, brix: F64, temperature: F64) -> F64 {
   down.blend(row => across.blend(column => @rows[row].values[column]))
 }
 
+// The least value between two thicknesses and two temperatures. The table is straight between its
+// entries, so that's at an entry or on the edge of the range.
+pub fn SauceTable.least(self, thinnest: F64, thickest: F64, coldest: F64, hottest: F64) -> F64 {
+  temperatures = corners(coldest, hottest, @temperatures_c)
+  var least = F64.infinity()
+  for brix in corners(thinnest, thickest, @rows.map(row => F64(row.brix))) {
+    for temperature in temperatures { least = min(least, @at(brix, temperature)) }
+  }
+
+  least
+}
+
+fn corners(low: F64, high: F64, entries: [F64]) -> List<F64> {
+  entries.filter(entry => low < entry < high) + [low, high]
+}
+
 pub fn SauceTable.covers_brix(self, brix: F64) -> Bool {
   @rows[0].brix <= brix <= @rows[@rows.size - 1].brix
 }

@@ -22,6 +22,20 @@ test "a table with temperatures is read between its columns too" {
   expect not grid.covers_temperature(49.0) and not grid.covers_temperature(91.0)
 }
 
+test "the least value in a range may be inside it or on its edge" {
+  dip = parse("""
+    \{"temperatures_c": [0, 50, 100], "rows": [
+      \{"brix": 0, "values": [9, 9, 9]},
+      \{"brix": 20, "values": [9, 1, 9]},
+      \{"brix": 40, "values": [9, 9, 0]}]}
+    """)
+
+  expect dip.least(10.0, 30.0, 25.0, 75.0) == 1.0
+  expect dip.least(0.0, 10.0, 25.0, 75.0) == 5.0
+  expect dip.least(10.0, 30.0, 0.0, 25.0) == 5.0
+  expect dip.least(40.0, 40.0, 0.0, 100.0) == 0.0
+}
+
 test "a table that's short, out of order or ragged is refused" {
   source = each(
     `{"rows":[]}`,

@@ -7,7 +7,7 @@ import ./water
 
 // Why an order isn't ranked. None of these holds a flow, so none can be printed for such an order.
 pub type Rejection =
-  | rises_use_up_difference(total_rise: F64)
+  | rises_use_up_difference(total_rise: F64?)
   | feed_scorches
   | steam_too_cool(needed: F64?)
   | does_not_boil(vessel: Int)
@@ -52,11 +52,16 @@ spec fn never_scorches(plant: Plant, balance: Balance) -> Bool {
   }
 }
 
-// Whether a balance was found, and its rises leave nothing of the difference between the steam
-// supply and the condenser.
+// Whether the rises leave nothing of the difference between the steam supply and the condenser. If
+// no balance was found, they're the least that the table allows.
 pub spec fn rises_use_up_difference(plant: Plant, solution: Balance?) -> Bool {
-  solution is some(balance)
-    and not (balance.stages.sum(stage => stage.rise) < plant.steam_supply_c - plant.condenser_c)
+  total = if solution is some(balance) {
+    balance.stages.sum(stage => stage.rise)
+  } else {
+    plant.least_total_rise()
+  }
+
+  not (total < plant.steam_supply_c - plant.condenser_c)
 }
 
 pub fn try_order(plant: Plant, order: Order) -> Verdict {
@@ -86,9 +91,18 @@ pub fn try_order(plant: Plant, order: Order) -> Verdict {
   // Nobody is left wondering about an order whose feed already scorches.
   claim if result is :rejected(:unsolved) { plant.feed.temperature_c <= plant.sauce.scorching_c }
 
-  solution = balances.solve(plant, order) else return :rejected(:unsolved)
+  solution = balances.solve(plant, order) else return :rejected(rejection_without_balance(plant))
   if rejection(plant, solution) is some(reason) { return :rejected(reason) }
   if audit.adds_up(plant, order, solution) { :usable(solution) } else { :rejected(:unsolved) }
+}
+
+// What the plant file alone can tell about an order.
+fn rejection_without_balance(plant: Plant) -> Rejection {
+  if not (plant.least_total_rise() < plant.available_difference()) {
+    return :rises_use_up_difference(none)
+  }
+
+  if is_scorching(plant, plant.feed.temperature_c) { :feed_scorches } else { :unsolved }
 }
 
 // Returns the first reason that applies. Each test is written so that a NaN is rejected.

@@ -1,5 +1,5 @@
 import random
-import ./samples { kicap, random_plant }
+import ./samples { kicap, random_plant, stepped_transfer, vessels_of }
 
 test "the example's cold feed is best sent backward, and two orders scorch it" {
   found = compare(kicap(), 24)
@@ -14,6 +14,19 @@ test "a hot feed is best sent to the hot end" {
   plant.sauce.scorching_c = 120.0
   plant.feed.temperature_c = 100.0
   expect compare(plant, 1).ranked[0].order.vessels[0] == 0
+}
+
+// That order has a second balance, which scorches.
+test "the best order isn't lost to a hotter steam supply" {
+  var plant = kicap()
+  plant.feed.brix = 30.0
+  plant.target_brix = 35.0
+  plant.vessels = vessels_of([40.0, 15.0, 5.0])
+  plant.sauce.scorching_c = 110.0
+  plant.sauce.heat_transfer_w_m2_k = stepped_transfer(60.0, 200.0, 3000.0)
+  plant.steam_supply_c = each(120.0, 150.0, 180.0)
+  best = compare(plant, 1).ranked[0]
+  expect (best.order.vessels, best.balance.steam.to_fixed(1)) == ([1, 0, 2], "465.8")
 }
 
 test "a short list is the start of the whole one, and every order is counted" {

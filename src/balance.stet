@@ -82,6 +82,14 @@ pub fn solve(plant: Plant, order: Order) -> Balance? {
   none
 }
 
+// The steam is throttled, so the supply only decides whether a balance can be run. Hotter steam
+// never changes an order's balance, even where the equations have several solutions.
+pub proof fn supply_is_ignored(plant: Plant, order: Order, supply: plants.Celsius) {
+  require order.vessels.size == plant.vessels.size > 0
+
+  claim identical(solve(Plant { ..plant, steam_supply_c: supply }, order), solve(plant, order))
+}
+
 fn solve_from(plant: Plant, order: Order, take guess: List<F64>) -> Balance? {
   require order.vessels.size == plant.vessels.size
 

@@ -14,6 +14,7 @@
 5. I'm never offered an order that the plant can't run: one with a negative flow, or that needs hotter steam than I have.
 6. No order is ranked above one that uses less steam.
 7. A pump is shown wherever the sauce moves to a vessel that isn't at a lower pressure, and nowhere else.
+8. A hotter steam supply never costs me an order, or changes its figures.
 
 ## Other rules
 - The sauce may reach its scorching temperature exactly. Rises that exactly equal the available difference use it up.

@@ -18,7 +18,7 @@ Vessel  Heated at  Sauce at  Pressure  Rise      In   Vapor     Out    Out   Dut
                °C        °C   kPa abs    °C    kg/h    kg/h    kg/h  °Brix     kW
 C            59.9      46.6       9.6   1.6  5000.0  1034.9  3965.1   22.7  774.0
 B            74.2      62.4      19.9   2.5  3965.1  1179.4  2785.7   32.3  834.3
-A           106.9      81.4      37.4   7.2  2785.7  1285.7  1500.0   60.0  873.9
+A           106.9      81.4      37.4   7.1  2785.7  1285.7  1500.0   60.0  873.9
 Extra pump: C → B, against 10.3 kPa
 Extra pump: B → A, against 17.5 kPa
 
@@ -43,5 +43,5 @@ Vessel  Heated at  Sauce at  Pressure  Rise      In   Vapor     Out    Out    Du
                °C        °C   kPa abs    °C    kg/h    kg/h    kg/h  °Brix      kW
 A           105.3      93.1      74.1   1.7  5000.0  1152.7  3847.3   23.4  1058.6
 C            62.9      47.9       9.6   2.9  3847.3  1301.2  2546.1   35.3   687.0
-B            91.4      70.0      22.7   7.1  2546.1  1046.1  1500.0   60.0   730.8
+B            91.4      70.0      22.7   7.2  2546.1  1046.1  1500.0   60.0   730.8
 Extra pump: C → B, against 13.1 kPa

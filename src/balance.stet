@@ -58,6 +58,7 @@ spec fn arriving(plant: Plant, order: Order, stages: [Stage], step: Int) -> F64 
 
 const seconds_per_hour = 3600.0
 const retries = 30
+const typical_difference = 100.0  // between the steam and the condenser
 
 // These bring the unknowns and the errors near 1.
 const typical_temperature = 100.0
@@ -108,13 +109,13 @@ fn solve_from(plant: Plant, order: Order, take guess: List<F64>) -> Balance? {
 }
 
 // The unknowns are each vessel's share of the water, and then all but the last vapor temperature.
-// This shares out the water and the available temperature difference evenly.
+// This shares out the water and a typical temperature difference evenly.
 fn even_guess(plant: Plant) -> List<F64> {
   count = plant.vessels.size
-  drop = plant.available_difference() / F64(count)
+  drop = typical_difference / F64(count)
   temperatures = List.filled_by(
     count - 1,
-    vessel => (plant.steam_supply_c - drop * F64(vessel + 1)) / typical_temperature,
+    vessel => (plant.condenser_c + drop * F64(count - 1 - vessel)) / typical_temperature,
   )
 
   List.filled(count, 1.0 / F64(count)) + temperatures

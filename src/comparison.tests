@@ -29,6 +29,17 @@ test "the best order isn't lost to a hotter steam supply" {
   expect (best.order.vessels, best.balance.steam.to_fixed(1)) == ([1, 0, 2], "465.8")
 }
 
+test "the best order is found though the first search for it stalls" {
+  var plant = kicap()
+  plant.target_brix = 38.0
+  plant.steam_supply_c = 150.0
+  plant.vessels = vessels_of([40.0, 30.0, 15.0, 40.0])
+  plant.sauce.scorching_c = 120.0
+  plant.sauce.heat_transfer_w_m2_k = stepped_transfer(100.0, 600.0, 2000.0)
+  best = compare(plant, 1).ranked[0]
+  expect (best.order.vessels, best.balance.steam.to_fixed(1)) == ([1, 0, 3, 2], "1221.0")
+}
+
 test "a short list is the start of the whole one, and every order is counted" {
   var rng = random.new(u64(each(0..40)))
   plant = random_plant(edit rng, 4)

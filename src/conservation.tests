@@ -4,7 +4,7 @@ import random
 import ./balance as balances { Balance, Stage }
 import ./orders { Order }
 import ./plant as plants { Plant }
-import ./samples { random_order, random_plant }
+import ./samples { random_order, random_plant, random_stepped_plant }
 import ./verdict
 import ./water
 
@@ -64,10 +64,16 @@ fn audit(plant: Plant, order: Order, balance: Balance) {
 }
 
 test "every random plant is solved, and every usable balance adds up" {
+  (is_stepped, plant_count) = each((false, 10_000), (true, 40_000))
   var usable_count = 0
-  for seed in 0..10_000 {
+  for seed in 0..plant_count {
     var rng = random.new(u64(seed))
-    plant = random_plant(edit rng, 1 + seed % 7)
+    plant = if is_stepped {
+      random_stepped_plant(edit rng, 3 + seed % 3)
+    } else {
+      random_plant(edit rng, 1 + seed % 7)
+    }
+
     order = random_order(edit rng, plant.vessels.size)
     match verdict.try_order(plant, order) {
       :usable(balance) => {

@@ -66,6 +66,25 @@ pub fn random_plant(edit rng: Rng, vessel_count: Size) -> Plant {
   }
 }
 
+// A plant that's hard to solve. Its heat transfer has a step, and much of its heat only warms the
+// sauce, so that the flows depend strongly on the temperatures.
+pub fn random_stepped_plant(edit rng: Rng, vessel_count: Size) -> Plant {
+  var plant = random_plant(edit rng, vessel_count)
+  plant.feed.temperature_c = between(edit rng, 10.0, 40.0)
+  plant.target_brix = plant.feed.brix * between(edit rng, 1.1, 2.0)
+  for edit vessel in plant.vessels {
+    vessel.area_m2 = plant.feed.rate_kg_h * between(edit rng, 0.001, 0.012)
+  }
+
+  plant.sauce.heat_transfer_w_m2_k = stepped_transfer(
+    between(edit rng, 50.0, 130.0),
+    between(edit rng, 200.0, 600.0),
+    between(edit rng, 2000.0, 3000.0),
+  )
+
+  plant
+}
+
 // As it thickens, this sauce boils hotter and passes heat worse, by uneven steps.
 fn random_sauce(edit rng: Rng) -> Sauce {
   var rises = List<Row>(), coefficients = List<Row>()

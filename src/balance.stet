@@ -57,7 +57,7 @@ spec fn arriving(plant: Plant, order: Order, stages: [Stage], step: Int) -> F64 
 }
 
 const seconds_per_hour = 3600.0
-const retries = 30
+const retries = 50
 const typical_difference = 100.0  // between the steam and the condenser
 
 // These bring the unknowns and the errors near 1.
@@ -76,8 +76,11 @@ pub fn solve(plant: Plant, order: Order) -> Balance? {
   // seed is fixed, so that every run gives the same answer.
   var rng = random.new(0)
   for _ in 0..retries {
-    scattered = List.filled_by(2 * plant.vessels.size - 1, _ => 2.0 * rng.float())
-    if solve_from(plant, order, scattered) is some(found) { return found }
+    if solve_from(plant, order, likely_guess(plant, edit rng)) is some(found) { return found }
+
+    // The balance of an order that can't be run may be far from any likely one.
+    wild = List.filled_by(2 * plant.vessels.size - 1, _ => 2.0 * rng.float())
+    if solve_from(plant, order, wild) is some(found) { return found }
   }
 
   none
@@ -119,6 +122,19 @@ fn even_guess(plant: Plant) -> List<F64> {
   )
 
   List.filled(count, 1.0 / F64(count)) + temperatures
+}
+
+// A random guess whose shares add up to all of the water, and whose temperatures fall toward the
+// condenser's.
+fn likely_guess(plant: Plant, edit rng: random.Rng) -> List<F64> {
+  weights = List.filled_by(plant.vessels.size, _ => rng.float())
+  difference = rng.float() * (water.hottest - plant.condenser_c)
+  temperatures = List.filled_by(
+    plant.vessels.size - 1,
+    _ => (plant.condenser_c + difference * rng.float()) / typical_temperature,
+  )
+
+  weights.map(weight => weight / weights.sum()) + temperatures.sorted().reversed()
 }
 
 // Works out every stage from the unknowns, by following the sauce from the feed to the product.

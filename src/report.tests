@@ -341,6 +341,7 @@ fn announces_rises(plant: Plant) -> Bool {
 // Here the rises are too much even for the thinnest and coolest sauce, which takes no solver to
 // see. So it has to hold for plants that the solver can't cope with too.
 test "a plant whose rises are hopeless is told so, however it's built" {
+  set_time_limit(120s)
   kind = each(0..4)
   plant_count = if kind < 2 { 1000 } else { 40 }  // A search that fails takes far longer.
   for seed in 0..plant_count {

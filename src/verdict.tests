@@ -72,6 +72,14 @@ test "no steam temperature is named if it's beyond the tables" {
   expect forward(plant) == :rejected(:steam_too_cool(none))
 }
 
+// The sauce would stay within the table, which ends at 130 °C, but the steam would be at 134.5 °C.
+test "no steam temperature is named if just the steam is beyond the tables" {
+  var plant = kicap()
+  plant.feed.rate_kg_h = 7500.0
+  plant.sauce.scorching_c = 125.0
+  expect forward(plant) == :rejected(:steam_too_cool(none))
+}
+
 test "a large cold feed into the last vessel doesn't come to the boil" {
   var plant = hardy_kicap()
   plant.feed.temperature_c = 5.0

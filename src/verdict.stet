@@ -88,6 +88,13 @@ pub fn try_order(plant: Plant, order: Order) -> Verdict {
   claim (result is :rejected(:rises_use_up_difference(_)))
     == rises_use_up_difference(plant, balances.solve(plant, order))
 
+  // A steam temperature that's asked for is one that the plant file could have as its supply.
+  claim if result is :rejected(:steam_too_cool(some(needed))) {
+    needed <= water.hottest
+      and plant.sauce.boiling_point_rise_c.covers_temperature(needed)
+      and plant.sauce.heat_transfer_w_m2_k.covers_temperature(needed)
+  }
+
   // Nobody is left wondering about an order whose feed already scorches.
   claim if result is :rejected(:unsolved) { plant.feed.temperature_c <= plant.sauce.scorching_c }
 

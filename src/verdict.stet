@@ -144,7 +144,12 @@ fn rejection(plant: Plant, balance: Balance) -> Rejection? {
     return :scorches(vessel, balance.stages[vessel].sauce_temperature())
   }
 
-  if is_steam_enough { none } else { :steam_too_cool(balance.steam_temperature) }
+  if is_steam_enough { return none }
+
+  needed = balance.steam_temperature
+  is_in_tables = plant.sauce.boiling_point_rise_c.covers_temperature(needed)
+    and plant.sauce.heat_transfer_w_m2_k.covers_temperature(needed)
+  :steam_too_cool(if is_in_tables { needed } else { none })
 }
 
 fn is_scorching(plant: Plant, temperature: F64) -> Bool {

@@ -36,6 +36,16 @@ test "values that don't fit together are refused" {
   expect refusal("[40,", "[46,") == "heat_transfer_w_m2_k must cover 45 to 120 °C"
 }
 
+test "two spellings that look the same are one name" {
+  (first, second) = each(("A", "A "), (" A", "A"), ("A", "A\u{a0}"), ("é", "e\u{301}"))
+  var plant = kicap()
+  plant.vessels[0].name = first
+  plant.vessels[1].name = second
+  expect parse(json.encode(plant)) fails InvalidPlant { .. }
+}
+
+test "names that differ in case are two names" { expect refusal(`"B"`, `"a"`) == "accepted" }
+
 test "a plant needs a working vessel" {
   var plant = kicap()
   for edit vessel in plant.vessels { vessel.working = false }

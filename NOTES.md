@@ -25,3 +25,4 @@
 - Orders are tried in dictionary order of the vessels' places in the file. Ties in steam use, and rejected orders, are listed that way too.
 - Flows have one decimal place, or three if the feed is under 100 kg/h.
 - A plant file with an unknown field, two vessels of one name or no working vessel is refused. So is one whose steam supply isn't hotter than its condenser, or whose target isn't thicker than its feed.
+- Names that differ only in the spaces around them, or in how an accent was typed, are one name. Case counts.

@@ -1,5 +1,6 @@
 // The plant file: the vessels, the sauce and the job to be done.
 import json { Json }
+import unicode
 import ./sauce_table { SauceTable }
 import ./water
 
@@ -65,7 +66,7 @@ pub fn parse(source: [u8]) -> Plant {
 
 spec fn makes_sense(file: Plant) -> Bool {
   file.vessels.any(vessel => vessel.working)
-    and file.vessels.all_distinct(vessel => vessel.name)
+    and file.vessels.all_distinct(vessel => vessel.name_as_seen())
     and file.target_brix > file.feed.brix
     and file.steam_supply_c > file.condenser_c
     and spans_job(file, file.sauce.boiling_point_rise_c)
@@ -87,23 +88,26 @@ fn decode(source: [u8]) -> Plant {
 }
 
 fn check_names(vessels: [Vessel]) {
-  claim succeeds == vessels.all_distinct(vessel => vessel.name)
+  claim succeeds == vessels.all_distinct(vessel => vessel.name_as_seen())
 
   var names = Set<Text>()
   for at, vessel in vessels {
     invariant every name: Text {
-      names.has(name) == any earlier in 0..at { vessels[earlier].name == name }
+      names.has(name) == any earlier in 0..at { vessels[earlier].name_as_seen() == name }
     }
 
-    invariant vessels[..at].all_distinct(earlier => earlier.name)
+    invariant vessels[..at].all_distinct(earlier => earlier.name_as_seen())
 
-    if names.has(vessel.name) {
+    if names.has(vessel.name_as_seen()) {
       fail InvalidPlant { message: "two vessels are named {vessel.name}" }
     }
 
-    names.add(vessel.name)
+    names.add(vessel.name_as_seen())
   }
 }
+
+// A reader of the report can't see spaces around a name, or how its accents were typed.
+fn Vessel.name_as_seen(self) -> Text { unicode.nfc(unicode.trim(@name)) }
 
 fn check_job(plant: Plant) {
   if plant.target_brix <= plant.feed.brix {

@@ -2,10 +2,10 @@
 # Runs the built program, $PROGRAM, on a long chain of vessels. It starts in an empty folder.
 set -eu
 
-# Prints a plant of eight vessels, whose steam supply is at $1 °C.
+# Prints a plant whose steam supply is at $1 °C. It has $2 vessels, or else eight.
 plant() {
   vessels='{"name": "V1", "area_m2": 120}'
-  for number in 2 3 4 5 6 7 8; do
+  for number in $(seq 2 "${2:-8}"); do
     vessels="$vessels, {\"name\": \"V$number\", \"area_m2\": 100}"
   done
 
@@ -23,7 +23,8 @@ END
 }
 
 plant 150 > hot.json
-"$PROGRAM" hot.json --top 50000 > out
+"$PROGRAM" hot.json --top 50000 > out 2> errors
+test ! -s errors
 grep -qF 'Tried 40,320 orders: 40,320 usable.' out
 grep -E '^ *[0-9]+  V' out > ranking
 test "$(wc -l < ranking)" -eq 40320
@@ -42,3 +43,14 @@ if [ -w /dev/full ]; then
   test "$code" -eq 3
   grep -qF 'the output is incomplete' errors
 fi
+
+# Ten vessels get a warning before the long wait. The run is stopped once it has given that.
+plant 150 10 > long.json
+mkfifo warnings
+"$PROGRAM" long.json > out 2> warnings &
+run=$!
+read -r warning < warnings
+kill "$run"
+wait "$run" 2> /dev/null || true
+echo "$warning" | grep -qF 'trying every order of 10 vessels'
+test ! -s out

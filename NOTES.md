@@ -1,6 +1,9 @@
 # Notes
 
 ## Open questions
+- **Which balance counts, if an order has several?** A sharp step in the heat transfer table can allow that. The first that the solver finds is used, with no warning. So an order may be rejected though another of its balances could be run, or ranked though another would scorch. In one such plant, an order balances with its hottest sauce at either 87 or 117 °C. The alternative is to search every order from many guesses, and then to take the coolest or to warn, which would make runs many times slower.
+- **Should the rises be judged at temperatures that the plant can't reach?** They're judged at the balance that would meet the target with hot enough steam. If the table's rises grow with temperature, an overloaded plant can be told that rises of 13.1 °C use up its 13 °C, though a much slower feed would work. The alternative is to blame the rises only if even the least that the table allows use up the difference, and otherwise to ask for hotter steam.
+- **Should "needs hotter steam" be the reason if hotter steam wouldn't help?** It is if the balance is beyond the tables, or has a vessel off the boil. At 12,000 kg/h, the example's A → B → C "needs steam above the supply's 120 °C", though that would scorch the sauce. The alternative is to give the other reason, with no temperature.
 - **What is adjusted to hit the target?** With the areas, feed rate and target all given, the steam and the condenser can't both be at fixed temperatures. The condenser is held, and the steam is throttled down from its supply, since that keeps the sauce coolest. The "available temperature difference" is the supply's temperature less the condenser's.
 - **Does "anywhere" include the film on the heating surface?** It's taken to mean the bulk of the sauce: in the feed, and in every vessel. The wall is hotter, but an overall coefficient doesn't say by how much. Each vessel's heating temperature is printed, and the wall is below that.
 - **May a vessel only warm the sauce, without boiling it?** It's taken that it may not, since each vessel is heated by the previous one's vapor. Such an order is rejected.

@@ -1,13 +1,8 @@
 # Notes
 
 ## Open questions
-- **Which balance counts, if an order has several?** A sharp step in the heat transfer table can allow that. The first that the solver finds is used, with no warning. So an order may be rejected though another of its balances could be run, or ranked though another would scorch. In one such plant, an order balances with its hottest sauce at either 87 or 117 °C. The alternative is to search every order from many guesses, and then to take the coolest or to warn, which would make runs many times slower.
 - **Should the rises be judged at temperatures that the plant can't reach?** They're judged at the balance that would meet the target with hot enough steam. If the table's rises grow with temperature, an overloaded plant can be told that rises of 13.1 °C use up its 13 °C, though a much slower feed would work. The alternative is to blame the rises only if even the least that the table allows use up the difference, and otherwise to ask for hotter steam.
 - **Should "needs hotter steam" be the reason if hotter steam wouldn't help?** It is if the balance is beyond the tables, or has a vessel off the boil. At 12,000 kg/h, the example's A → B → C "needs steam above the supply's 120 °C", though that would scorch the sauce. The alternative is to give the other reason, with no temperature.
-- **What is adjusted to hit the target?** With the areas, feed rate and target all given, the steam and the condenser can't both be at fixed temperatures. The condenser is held, and the steam is throttled down from its supply, since that keeps the sauce coolest. The "available temperature difference" is the supply's temperature less the condenser's.
-- **Does "anywhere" include the film on the heating surface?** It's taken to mean the bulk of the sauce: in the feed, and in every vessel. The wall is hotter, but an overall coefficient doesn't say by how much. Each vessel's heating temperature is printed, and the wall is below that.
-- **May a vessel only warm the sauce, without boiling it?** It's taken that it may not, since each vessel is heated by the previous one's vapor. Such an order is rejected.
-- **Is "thickness" a viscosity?** It's taken to be dissolved solids, in °Brix (percent by mass).
 
 ## Rules that must always hold
 1. The sauce visits each working vessel exactly once in every order tried, and every such order is tried.
@@ -20,6 +15,11 @@
 8. A hotter steam supply never costs me an order, or changes its figures.
 
 ## Other rules
+- The condenser is held at its temperature, and the steam is throttled down from its supply to hit the target. The "available temperature difference" is the supply's temperature less the condenser's.
+- Scorching is judged in the feed and in the bulk of the sauce in each vessel, and not in the film on the heating surface.
+- Every vessel must boil. An order in which one only warms the sauce is rejected.
+- Thickness is dissolved solids, in °Brix.
+- If an order has several balances, the first that the solver finds counts, with no warning.
 - The sauce may reach its scorching temperature exactly. Rises that exactly equal the available difference use it up.
 - The rises depend on the order, so they're judged for each one, at the balance that would meet the target if the steam were hot enough. If no balance is found, they're judged by the least that the table allows, and no total is printed.
 - An order gets one reason for its rejection. Used-up rises come first, and then a scorching feed. Scorching in a vessel comes before a need for hotter steam, unless that balance is beyond the tables or has a vessel off the boil.

@@ -1,7 +1,10 @@
 // Reads back the reports of random plants, and checks every figure that's printed.
 import random
 import ./balance { Balance }
-import ./samples { between, by_brix, kicap, order_of, random_plant, stepped_transfer, vessels_of }
+import ./samples {
+  between, by_brix, kicap, measured_between, order_of, random_order, random_plant, stepped_transfer,
+  vessels_of,
+}
 import ./water
 
 // Some of these are bench-sized, and so are printed with more places. A few have six vessels.
@@ -207,6 +210,41 @@ test "each rejected order is counted under its own reason, and listed with it" {
   }
 
   expect kinds_seen.size == kinds.size and partly_used_up > 10
+}
+
+// One table is as short as the plant file allows, and the other is long.
+test "no sauce temperature is printed from beyond either table" {
+  is_rise_table_short = each(true, false)
+  var printed_count = 0, beyond_count = 0
+  for seed in 0..3000 {
+    var rng = random.new(u64(seed))
+    var plant = random_plant(edit rng, 2 + seed % 3)
+    end = plant.steam_supply_c
+    edit short = if is_rise_table_short {
+      plant.sauce.boiling_point_rise_c
+    } else {
+      plant.sauce.heat_transfer_w_m2_k
+    }
+
+    short = measured_between(short, plant.condenser_c, end)
+
+    order = random_order(edit rng, plant.vessels.size)
+    balance = balances.solve(plant, order) else panic("these plants can all be solved")
+    is_beyond = balance.stages.any(stage => {
+      stage.vapor_temperature + (if is_rise_table_short { 0.0 } else { stage.rise }) > end
+    })
+
+    is_printed = match verdict.try_order(plant, order) {
+      :usable(_) => true
+      :rejected(reason) => explain(plant, reason).contains("the sauce reaches")
+    }
+
+    expect not (is_printed and is_beyond)
+    if is_printed { printed_count += 1 }
+    if is_beyond { beyond_count += 1 }
+  }
+
+  expect printed_count > 500 and beyond_count > 500
 }
 
 // The range of values that a printed figure may stand for, or that follows from several figures.

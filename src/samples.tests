@@ -22,6 +22,17 @@ pub fn by_brix(points: [(F64, F64)]) -> SauceTable {
   SauceTable { rows: points.map(((brix, value)) => Row { brix, values: [value] }) }
 }
 
+// A table that's straight in temperature, as if it had only been measured from `low` to `high`.
+pub fn measured_between(whole: SauceTable, low: F64, high: F64) -> SauceTable {
+  SauceTable {
+    temperatures_c: [low, high],
+    rows: whole.rows.map(row => Row {
+      brix: row.brix,
+      values: [whole.at(row.brix, low), whole.at(row.brix, high)],
+    }),
+  }
+}
+
 // Heat transfer that jumps from `low` to `high` over the 5 °C above `temperature`, and halves by
 // 80 °Brix. Such a step can stall the solver, or give an order more than one balance.
 pub fn stepped_transfer(temperature: F64, low: F64, high: F64) -> SauceTable {

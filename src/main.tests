@@ -1,7 +1,7 @@
 // These tests run the real main on a simulated machine.
 import json
 import server/scenarios { CommandResult, run_command }
-import ./samples { kicap, kicap_file }
+import ./samples { kicap, kicap_file, measured_between }
 
 const kicap_report: Str = embed "../examples/kicap.txt"
 
@@ -11,6 +11,28 @@ fn with_tool(scene: fn()) {
 
 fn refused(message: Str) -> CommandResult {
   CommandResult { exit_code: 2, stderr: "evaporate: {message}\n" }
+}
+
+fn run_briefly(plant: plants.Plant) -> CommandResult {
+  run_command("- --brief", input: json.encode(plant))
+}
+
+// The result for the example's vessels if no order is usable. The reasons are in the orders' turn.
+fn all_rejected(counts: Str, reasons: [Text]) -> CommandResult {
+  var stdout = """
+    Vapor chain: steam → A → B → C → condenser
+    Tried 6 orders: 0 usable, {counts}.
+    No usable order was found, so there are no flows to give.
+
+    Rejected
+
+    """
+
+  for at, order in ["A → B → C", "A → C → B", "B → A → C", "B → C → A", "C → A → B", "C → B → A"] {
+    stdout.add("{order}  {reasons[at]}\n")
+  }
+
+  CommandResult { exit_code: 1, stdout }
 }
 
 test "the example is reported on, from a file or standard input" with scenarios {
@@ -24,6 +46,62 @@ test "a brief report stops before the balances" with scenarios {
   (stdout, _) = kicap_report.cut_text("\nRank 1: ")
   with_tool(() => {
     expect run_command("kicap.json --brief") == CommandResult { stdout }
+  })
+}
+
+test "boiler steam gives the same report, though it's hotter than the tables reach" with scenarios {
+  with_tool(() => {
+    expect run_command("-", input: kicap_file.replace(": 120", ": 170"))
+      == CommandResult { stdout: kicap_report }
+  })
+}
+
+test "a table that ends below both the supply and scorching is refused" with scenarios {
+  var plant = kicap()
+  plant.steam_supply_c = 170.0
+  plant.sauce.scorching_c = 140.0
+  with_tool(() => {
+    expect run_briefly(plant) == refused("heat_transfer_w_m2_k must cover 45 to 140 °C")
+  })
+}
+
+test "steam that's hotter than the tables is named, if they reach scorching" with scenarios {
+  var plant = kicap()
+  plant.feed.rate_kg_h = 7500.0
+  plant.sauce.scorching_c = 125.0
+  reasons = ["134.5", "125.7", "129.8", "130.0", "125.1", "128.3"].map(
+    needed => "it needs steam at {needed} °C, above the supply's 120 °C"
+  )
+
+  with_tool(() => {
+    expect run_briefly(plant) == all_rejected("6 needing hotter steam", reasons)
+  })
+}
+
+// B → C → A needs about 129.95 °C, which is within this table until it's rounded up.
+test "no steam temperature is named that would get the file refused" with scenarios {
+  var plant = kicap()
+  plant.feed.rate_kg_h = 7500.0
+  plant.sauce.scorching_c = 140.0
+  plant.sauce.heat_transfer_w_m2_k.temperatures_c[1] = 129.99
+  with_tool(() => {
+    expect run_briefly(plant).stdout
+      .contains("B → C → A  it needs steam above the supply's 120 °C\n")
+  })
+}
+
+test "a sauce that's hotter than the rise table reaches gets no figure" with scenarios {
+  var plant = kicap()
+  plant.feed.rate_kg_h = 9000.0
+  plant.steam_supply_c = 170.0
+  plant.sauce.boiling_point_rise_c = measured_between(plant.sauce.boiling_point_rise_c, 40.0, 100.0)
+  too_hot = "gets too hot"
+  reasons = [too_hot, too_hot, too_hot, "reaches 97.3 °C", too_hot, "reaches 99.5 °C"].map(
+    words => "the sauce {words} in A, and scorches above 95 °C"
+  )
+
+  with_tool(() => {
+    expect run_briefly(plant) == all_rejected("6 scorching the sauce", reasons)
   })
 }
 

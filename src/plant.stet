@@ -64,7 +64,7 @@ pub fn parse(source: [u8]) -> Plant {
   plant
 }
 
-spec fn makes_sense(file: Plant) -> Bool {
+pub spec fn makes_sense(file: Plant) -> Bool {
   file.vessels.any(vessel => vessel.working)
     and file.vessels.all_distinct(vessel => vessel.name_as_seen())
     and file.target_brix > file.feed.brix
@@ -78,6 +78,19 @@ spec fn spans_job(file: Plant, measured: SauceTable) -> Bool {
     and measured.covers_brix(file.target_brix)
     and measured.covers_temperature(file.condenser_c)
     and measured.covers_temperature(file.steam_supply_c)
+}
+
+// If the tables reach the scorching temperature, a hotter supply never gets the file refused.
+pub proof fn hotter_supply_is_accepted(file: Plant, hotter: Celsius) {
+  require makes_sense(file), hotter >= file.steam_supply_c
+  require reaches(file.sauce.boiling_point_rise_c, file.sauce.scorching_c)
+  require reaches(file.sauce.heat_transfer_w_m2_k, file.sauce.scorching_c)
+
+  claim makes_sense(Plant { ..file, steam_supply_c: hotter })
+}
+
+spec fn reaches(measured: SauceTable, temperature: F64) -> Bool {
+  if measured.temperatures_c.last() is some(highest) { temperature <= highest } else { true }
 }
 
 // The plant as the file has it, with its idle vessels.

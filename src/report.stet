@@ -7,7 +7,7 @@ import ./comparison { Comparison, Ranked, Rejected }
 import ./orders { Order }
 import ./plant as plants { Plant }
 import ./pumps { Pump }
-import ./verdict { Cause, Rejection }
+import ./verdict { Cause, Rejection, rounded_up }
 
 pub const rises_announcement = "Boiling point rises use up the available temperature difference of "
 
@@ -200,9 +200,12 @@ fn explain(plant: Plant, reason: Rejection) -> Text {
       "boiling point rises of {total.to_fixed(1)} °C use up {available}"
     :rises_use_up_difference(none) => "boiling point rises use up {available}"
     :feed_scorches => "the sauce is fed at {plant.feed.temperature_c} °C, {scorching}"
-    :scorches(vessel, temperature) =>
-      "the sauce reaches {rounded_up(temperature)} °C in {plant.vessels[vessel].name}, {scorching}"
-    :steam_too_cool(some(needed)) => "it needs steam at {rounded_up(needed)} °C, above {supply}"
+    :scorches(vessel, temperature) => {
+      reached = rounded_up(temperature).to_fixed(1)
+      "the sauce reaches {reached} °C in {plant.vessels[vessel].name}, {scorching}"
+    }
+    :steam_too_cool(some(needed)) =>
+      "it needs steam at {rounded_up(needed).to_fixed(1)} °C, above {supply}"
     :steam_too_cool(none) => "it needs steam above {supply}"
     :does_not_boil(vessel) => "the sauce wouldn't come to the boil in {plant.vessels[vessel].name}"
     :flashes_past_target => "the feed's own heat boils off too much, even with no steam"
@@ -289,6 +292,3 @@ fn pump_place(plant: Plant, pump: Pump) -> Text {
 fn rate(plant: Plant, amount: F64) -> Text {
   amount.to_fixed(if plant.feed.rate_kg_h < 100.0 { 3 } else { 1 })
 }
-
-// For a temperature that's over a limit, so that it never seems to be within it.
-fn rounded_up(temperature: F64) -> Text { ((temperature * 10.0).ceil() / 10.0).to_fixed(1) }

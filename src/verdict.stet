@@ -64,6 +64,19 @@ pub spec fn rises_use_up_difference(plant: Plant, solution: Balance?) -> Bool {
   not (total < plant.steam_supply_c - plant.condenser_c)
 }
 
+spec fn would_be_accepted(plant: Plant, supply: F64) -> Bool {
+  plants.Celsius.of(supply) is some(steam_supply_c)
+    and plants.makes_sense(Plant { ..plant, steam_supply_c })
+}
+
+// The rise table goes by the temperature of boiling water, and the other by the sauce's.
+spec fn is_measured(plant: Plant, balance: Balance) -> Bool {
+  every stage in balance.stages {
+    plant.sauce.boiling_point_rise_c.covers_temperature(stage.vapor_temperature)
+      and plant.sauce.heat_transfer_w_m2_k.covers_temperature(stage.vapor_temperature + stage.rise)
+  }
+}
+
 pub fn try_order(plant: Plant, order: Order) -> Verdict {
   require plant.vessels.size > 0
 
@@ -88,11 +101,17 @@ pub fn try_order(plant: Plant, order: Order) -> Verdict {
   claim (result is :rejected(:rises_use_up_difference(_)))
     == rises_use_up_difference(plant, balances.solve(plant, order))
 
-  // A steam temperature that's asked for is one that the plant file could have as its supply.
-  claim if result is :rejected(:steam_too_cool(some(needed))) {
-    needed <= water.hottest
-      and plant.sauce.boiling_point_rise_c.covers_temperature(needed)
-      and plant.sauce.heat_transfer_w_m2_k.covers_temperature(needed)
+  // The steam that's needed is named just when the file would be accepted with that as its supply.
+  claim if plants.makes_sense(plant) and result is :rejected(:steam_too_cool(named)) {
+    balances.solve(plant, order) is some(balance) and {
+      needed = rounded_up(balance.steam_temperature)
+      identical(named, if would_be_accepted(plant, needed) { some(needed) } else { none })
+    }
+  }
+
+  // No scorching temperature is given from beyond either table.
+  claim if result is :rejected(:scorches(_, _)) {
+    balances.solve(plant, order) is some(balance) and is_measured(plant, balance)
   }
 
   // Nobody is left wondering about an order whose feed already scorches.
@@ -166,3 +185,6 @@ fn is_trustworthy(plant: Plant, balance: Balance) -> Bool {
         and plant.sauce.heat_transfer_w_m2_k.covers_temperature(stage.sauce_temperature())
     })
 }
+
+// For a temperature that's over a limit, so that it never seems to be within it.
+pub fn rounded_up(temperature: F64) -> F64 { (temperature * 10.0).ceil() / 10.0 }

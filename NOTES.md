@@ -12,7 +12,8 @@
 5. I'm never offered an order that the plant can't run: one with a negative flow, or that needs hotter steam than I have.
 6. No order is ranked above one that uses less steam.
 7. A pump is shown wherever the sauce moves to a vessel that isn't at a lower pressure, and nowhere else.
-8. A hotter steam supply never costs me an order, or changes its figures.
+8. If my tables reach the scorching temperature, a hotter supply never gets my file refused, costs me an order or changes its figures. With shorter tables, it can only get the file refused.
+9. No sauce temperature is printed from beyond either table. The feed's is my own figure, and doesn't come from them.
 
 ## Other rules
 - The condenser is held at its temperature, and the steam is throttled down from its supply to hit the target. The "available temperature difference" is the supply's temperature less the condenser's.
@@ -24,7 +25,8 @@
 - The rises depend on the order, so they're judged for each one, at the balance that would meet the target if the steam were hot enough. If no balance is found, they're judged by the least that the table allows, and no total is printed.
 - An order gets one reason for its rejection. Used-up rises come first, and then a scorching feed. Scorching in a vessel comes before a need for hotter steam, unless that balance is beyond the tables or has a vessel off the boil.
 - A balance whose figures don't add up, to a part in a million or a millionth of a degree, is never offered. Its order is reported as unsolved.
-- The steam temperature that a rejected order needs is named only if the tables reach that far. That and a scorching sauce's temperature are rounded up.
+- The steam temperature that a rejected order needs is rounded up, and is named just when the file would be accepted with that figure as its supply.
+- A scorching sauce's temperature is rounded up too, and is left out if any vessel is hotter than either table reaches. The rise table has to reach the temperature at which water would boil in the vessel, and the heat transfer table the sauce's.
 - Orders are tried in dictionary order of the vessels' places in the file. Ties in steam use, and rejected orders, are listed that way too.
 - Flows have one decimal place, or three if the feed is under 100 kg/h.
 - A plant file with an unknown field, two vessels of one name or no working vessel is refused. So is one whose steam supply isn't hotter than its condenser, or whose target isn't thicker than its feed.

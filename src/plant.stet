@@ -64,7 +64,7 @@ pub fn parse(source: [u8]) -> Plant {
   plant
 }
 
-pub spec fn makes_sense(file: Plant) -> Bool {
+spec fn makes_sense(file: Plant) -> Bool {
   file.vessels.any(vessel => vessel.working)
     and file.vessels.all_distinct(vessel => vessel.name_as_seen())
     and file.target_brix > file.feed.brix
@@ -77,7 +77,12 @@ spec fn spans_job(file: Plant, measured: SauceTable) -> Bool {
   measured.covers_brix(file.feed.brix)
     and measured.covers_brix(file.target_brix)
     and measured.covers_temperature(file.condenser_c)
-    and measured.covers_temperature(file.steam_supply_c)
+    and (measured.covers_temperature(file.steam_supply_c)
+      or reaches(measured, file.sauce.scorching_c))
+}
+
+spec fn reaches(measured: SauceTable, temperature: F64) -> Bool {
+  if measured.temperatures_c.last() is some(highest) { temperature <= highest } else { true }
 }
 
 // If the tables reach the scorching temperature, a hotter supply never gets the file refused.
@@ -87,10 +92,6 @@ pub proof fn hotter_supply_is_accepted(file: Plant, hotter: Celsius) {
   require reaches(file.sauce.heat_transfer_w_m2_k, file.sauce.scorching_c)
 
   claim makes_sense(Plant { ..file, steam_supply_c: hotter })
-}
-
-spec fn reaches(measured: SauceTable, temperature: F64) -> Bool {
-  if measured.temperatures_c.last() is some(highest) { temperature <= highest } else { true }
 }
 
 // The plant as the file has it, with its idle vessels.
@@ -143,12 +144,34 @@ fn check_coverage(plant: Plant, name: Str, measured: SauceTable) {
     }
   }
 
-  if not (measured.covers_temperature(plant.condenser_c)
-      and measured.covers_temperature(plant.steam_supply_c)) {
-    fail InvalidPlant {
-      message: "{name} must cover {plant.condenser_c} to {plant.steam_supply_c} °C",
-    }
+  if not plant.is_spanned_by(measured, plant.steam_supply_c) {
+    hottest = plant.hottest_to_span(plant.steam_supply_c)
+    up_to = if hottest > plant.condenser_c { " to {hottest}" } else { "" }
+    fail InvalidPlant { message: "{name} must cover {plant.condenser_c}{up_to} °C" }
   }
+}
+
+// Whether this plant's file would still be accepted with another steam supply.
+pub fn Plant.allows_supply(self, supply: F64) -> Bool {
+  claim if makes_sense(self) {
+    result
+      == (Celsius.of(supply) is some(steam_supply_c)
+        and makes_sense(Plant { ..self, steam_supply_c }))
+  }
+
+  @condenser_c < supply <= water.hottest
+    and @is_spanned_by(@sauce.boiling_point_rise_c, supply)
+    and @is_spanned_by(@sauce.heat_transfer_w_m2_k, supply)
+}
+
+fn Plant.is_spanned_by(self, measured: SauceTable, supply: F64) -> Bool {
+  measured.covers_temperature(@condenser_c)
+    and measured.covers_temperature(@hottest_to_span(supply))
+}
+
+// In a usable order, the sauce is no hotter than the supply or than its scorching temperature.
+fn Plant.hottest_to_span(self, supply: F64) -> F64 {
+  if @sauce.scorching_c < supply { max(@sauce.scorching_c, @condenser_c) } else { supply }
 }
 
 // These three are in kg/h.

@@ -1,4 +1,4 @@
-import ./samples { kicap, kicap_file }
+import ./samples { kicap, kicap_file, measured_between }
 
 test "the example is read, without its idle vessel" {
   plant = kicap()
@@ -32,8 +32,38 @@ test "values that don't fit together are refused" {
   expect refusal(": 120", ": 45") == "steam_supply_c must be above condenser_c"
   expect refusal(": 60", ": 71") == "boiling_point_rise_c must cover 18 to 71 °Brix"
   expect refusal(": 18", ": 9") == "boiling_point_rise_c must cover 9 to 60 °Brix"
-  expect refusal(": 120", ": 131") == "heat_transfer_w_m2_k must cover 45 to 131 °C"
-  expect refusal("[40,", "[46,") == "heat_transfer_w_m2_k must cover 45 to 120 °C"
+  expect refusal("[40,", "[46,") == "heat_transfer_w_m2_k must cover 45 to 95 °C"
+}
+
+test "each table has to span from the condenser up to the lower of the supply and scorching" {
+  (supply, scorching, hottest, range) = each(
+    (170.0, 95.0, 95.0, "45 to 95"),
+    (131.0, 140.0, 131.0, "45 to 131"),
+    (95.0, 95.0, 95.0, "45 to 95"),
+    (170.0, 45.0, 45.0, "45"),
+    (170.0, -10.0, 45.0, "45"),
+  )
+
+  (low, high) = each((45.0, hottest + 0.1), (44.9, hottest), (45.1, 200.0), (0.0, hottest - 0.1))
+  var plant = kicap()
+  plant.steam_supply_c = supply
+  edit sauce = plant.sauce
+  sauce.scorching_c = scorching
+  sauce.heat_transfer_w_m2_k = measured_between(sauce.heat_transfer_w_m2_k, 0.0, 200.0)
+  name = each("boiling_point_rise_c", "heat_transfer_w_m2_k")
+  edit measured = if name == "boiling_point_rise_c" {
+    sauce.boiling_point_rise_c
+  } else {
+    sauce.heat_transfer_w_m2_k
+  }
+
+  measured = measured_between(measured, low, high)
+
+  if low <= 45.0 and high >= hottest {
+    expect parse(json.encode(plant)) == plant
+  } else {
+    expect parse(json.encode(plant)) fails InvalidPlant { message: "{name} must cover {range} °C" }
+  }
 }
 
 test "two spellings that look the same are one name" {

@@ -7,7 +7,7 @@ import ./comparison { Comparison, Ranked, Rejected }
 import ./orders { Order }
 import ./plant as plants { Plant }
 import ./pumps { Pump }
-import ./verdict { Cause, Rejection, rounded_up }
+import ./verdict { Cause, Rejection }
 
 pub const rises_announcement = "Boiling point rises use up the available temperature difference of "
 
@@ -200,12 +200,10 @@ fn explain(plant: Plant, reason: Rejection) -> Text {
       "boiling point rises of {total.to_fixed(1)} °C use up {available}"
     :rises_use_up_difference(none) => "boiling point rises use up {available}"
     :feed_scorches => "the sauce is fed at {plant.feed.temperature_c} °C, {scorching}"
-    :scorches(vessel, temperature) => {
-      reached = rounded_up(temperature).to_fixed(1)
-      "the sauce reaches {reached} °C in {plant.vessels[vessel].name}, {scorching}"
-    }
-    :steam_too_cool(some(needed)) =>
-      "it needs steam at {rounded_up(needed).to_fixed(1)} °C, above {supply}"
+    :scorches(vessel, some(reached)) =>
+      "the sauce reaches {reached.to_fixed(1)} °C in {plant.vessels[vessel].name}, {scorching}"
+    :scorches(vessel, none) => "the sauce gets too hot in {plant.vessels[vessel].name}, {scorching}"
+    :steam_too_cool(some(needed)) => "it needs steam at {needed.to_fixed(1)} °C, above {supply}"
     :steam_too_cool(none) => "it needs steam above {supply}"
     :does_not_boil(vessel) => "the sauce wouldn't come to the boil in {plant.vessels[vessel].name}"
     :flashes_past_target => "the feed's own heat boils off too much, even with no steam"

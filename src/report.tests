@@ -158,7 +158,8 @@ fn plain_reason(reason: Rejection) -> (Int, Text) {
   match reason {
     :rises_use_up_difference(some(total)) => (0, "rises of {total.to_fixed(1)} °C use up")
     :feed_scorches => (1, "is fed at")
-    :scorches(vessel, _) => (1, "°C in {names_of([vessel])}, and scorches")
+    :scorches(vessel, some(_)) => (1, "°C in {names_of([vessel])}, and scorches")
+    :scorches(vessel, none) => (1, "too hot in {names_of([vessel])}, and scorches")
     :steam_too_cool(some(_)) => (2, "needs steam at")
     :steam_too_cool(none) => (2, "needs steam above")
     :does_not_boil(vessel) => (3, "to the boil in {names_of([vessel])}")
@@ -219,14 +220,14 @@ test "no sauce temperature is printed from beyond either table" {
   for seed in 0..3000 {
     var rng = random.new(u64(seed))
     var plant = random_plant(edit rng, 2 + seed % 3)
-    end = plant.steam_supply_c
+    end = max(min(plant.steam_supply_c, plant.sauce.scorching_c), plant.condenser_c)
     edit short = if is_rise_table_short {
       plant.sauce.boiling_point_rise_c
     } else {
       plant.sauce.heat_transfer_w_m2_k
     }
 
-    short = measured_between(short, plant.condenser_c, end)
+    short = measured_between(short, 0.0, end)
 
     order = random_order(edit rng, plant.vessels.size)
     balance = balances.solve(plant, order) else panic("these plants can all be solved")

@@ -6,13 +6,14 @@ import ./plant as plants { Plant }
 import ./water
 
 // Why an order isn't ranked. None of these holds a flow, so none can be printed for such an order.
+// Their temperatures are rounded up, as they're printed.
 pub type Rejection =
   | rises_use_up_difference(total_rise: F64?)
   | feed_scorches
   | steam_too_cool(needed: F64?)
   | does_not_boil(vessel: Int)
   | flashes_past_target
-  | scorches(vessel: Int, temperature: F64)
+  | scorches(vessel: Int, temperature: F64?)
   | unsolved
 
 // The kinds of rejection, for counting them.
@@ -64,11 +65,6 @@ pub spec fn rises_use_up_difference(plant: Plant, solution: Balance?) -> Bool {
   not (total < plant.steam_supply_c - plant.condenser_c)
 }
 
-spec fn would_be_accepted(plant: Plant, supply: F64) -> Bool {
-  plants.Celsius.of(supply) is some(steam_supply_c)
-    and plants.makes_sense(Plant { ..plant, steam_supply_c })
-}
-
 // The rise table goes by the temperature of boiling water, and the other by the sauce's.
 spec fn is_measured(plant: Plant, balance: Balance) -> Bool {
   every stage in balance.stages {
@@ -102,15 +98,15 @@ pub fn try_order(plant: Plant, order: Order) -> Verdict {
     == rises_use_up_difference(plant, balances.solve(plant, order))
 
   // The steam that's needed is named just when the file would be accepted with that as its supply.
-  claim if plants.makes_sense(plant) and result is :rejected(:steam_too_cool(named)) {
+  claim if result is :rejected(:steam_too_cool(named)) {
     balances.solve(plant, order) is some(balance) and {
       needed = rounded_up(balance.steam_temperature)
-      identical(named, if would_be_accepted(plant, needed) { some(needed) } else { none })
+      identical(named, if plant.allows_supply(needed) { some(needed) } else { none })
     }
   }
 
   // No scorching temperature is given from beyond either table.
-  claim if result is :rejected(:scorches(_, _)) {
+  claim if result is :rejected(:scorches(_, some(_))) {
     balances.solve(plant, order) is some(balance) and is_measured(plant, balance)
   }
 
@@ -160,15 +156,14 @@ fn rejection(plant: Plant, balance: Balance) -> Rejection? {
   // Scorching comes first, so that nobody is sent for hotter steam that would burn the sauce.
   scorched = balance.stages.find_where(stage => is_scorching(plant, stage.sauce_temperature()))
   if scorched is some(vessel) {
-    return :scorches(vessel, balance.stages[vessel].sauce_temperature())
+    reached = rounded_up(balance.stages[vessel].sauce_temperature())
+    return :scorches(vessel, if is_within_tables(plant, balance) { reached } else { none })
   }
 
   if is_steam_enough { return none }
 
-  needed = balance.steam_temperature
-  is_in_tables = plant.sauce.boiling_point_rise_c.covers_temperature(needed)
-    and plant.sauce.heat_transfer_w_m2_k.covers_temperature(needed)
-  :steam_too_cool(if is_in_tables { needed } else { none })
+  needed = rounded_up(balance.steam_temperature)
+  :steam_too_cool(if plant.allows_supply(needed) { needed } else { none })
 }
 
 fn is_scorching(plant: Plant, temperature: F64) -> Bool {
@@ -179,12 +174,17 @@ fn is_scorching(plant: Plant, temperature: F64) -> Bool {
 fn is_trustworthy(plant: Plant, balance: Balance) -> Bool {
   balance.steam > 0.0
     and balance.steam_temperature <= water.hottest
-    and balance.stages.all(stage => {
-      stage.vapor > 0.0
-        and plant.sauce.boiling_point_rise_c.covers_temperature(stage.vapor_temperature)
-        and plant.sauce.heat_transfer_w_m2_k.covers_temperature(stage.sauce_temperature())
-    })
+    and balance.stages.all(stage => stage.vapor > 0.0)
+    and is_within_tables(plant, balance)
+}
+
+// If one vessel is beyond a table, that spoils the figures of them all.
+fn is_within_tables(plant: Plant, balance: Balance) -> Bool {
+  balance.stages.all(stage => {
+    plant.sauce.boiling_point_rise_c.covers_temperature(stage.vapor_temperature)
+      and plant.sauce.heat_transfer_w_m2_k.covers_temperature(stage.sauce_temperature())
+  })
 }
 
 // For a temperature that's over a limit, so that it never seems to be within it.
-pub fn rounded_up(temperature: F64) -> F64 { (temperature * 10.0).ceil() / 10.0 }
+fn rounded_up(temperature: F64) -> F64 { (temperature * 10.0).ceil() / 10.0 }

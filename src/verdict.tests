@@ -1,4 +1,4 @@
-import ./samples { by_brix, kicap, order_of, vessels_of }
+import ./samples { by_brix, kicap, measured_between, order_of, vessels_of }
 
 // The example, with a sauce that can stand the forward order.
 fn hardy_kicap() -> Plant {
@@ -30,7 +30,7 @@ test "the sauce may reach its scorching temperature, but not exceed it" {
   plant.sauce.scorching_c = hottest
   expect forward(plant) is :usable(_)
   plant.sauce.scorching_c = hottest - 0.001
-  expect forward(plant) == :rejected(:scorches(0, hottest))
+  expect forward(plant) == :rejected(:scorches(0, 99.3))
 }
 
 test "the feed can scorch too" {
@@ -73,11 +73,24 @@ test "no steam temperature is named if it's beyond the tables" {
 }
 
 // The sauce would stay within the table, which ends at 130 °C, but the steam would be at 134.5 °C.
-test "no steam temperature is named if just the steam is beyond the tables" {
+test "steam that's beyond a table is named only if that table reaches scorching" {
   var plant = kicap()
   plant.feed.rate_kg_h = 7500.0
-  plant.sauce.scorching_c = 125.0
+  plant.sauce.scorching_c = 130.0
+  expect forward(plant) == :rejected(:steam_too_cool(134.5))
+  plant.sauce.scorching_c = 130.1
   expect forward(plant) == :rejected(:steam_too_cool(none))
+}
+
+// At 99.3 °C, the sauce in the first vessel boils 1.7 °C hotter than water does.
+test "the rise table has to reach the water's temperature, and the other the sauce's" {
+  (rise_end, transfer_end, figure) =
+    each((97.7, 99.3, some(99.3)), (97.5, 130.0, none), (130.0, 99.1, none))
+  var plant = kicap()
+  edit sauce = plant.sauce
+  sauce.boiling_point_rise_c = measured_between(sauce.boiling_point_rise_c, 45.0, rise_end)
+  sauce.heat_transfer_w_m2_k = measured_between(sauce.heat_transfer_w_m2_k, 45.0, transfer_end)
+  expect forward(plant) == :rejected(:scorches(0, figure))
 }
 
 test "a large cold feed into the last vessel doesn't come to the boil" {

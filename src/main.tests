@@ -105,6 +105,30 @@ test "a sauce that's hotter than the rise table reaches gets no figure" with sce
   })
 }
 
+test "an overloaded plant is told that hotter steam would scorch the sauce" with scenarios {
+  var plant = kicap()
+  plant.feed.rate_kg_h = 12_000.0
+  reason: Text = "it needs steam above the supply's 120 °C, which would scorch the sauce"
+  with_tool(() => {
+    expect run_briefly(plant) == all_rejected("6 scorching the sauce", List.filled(6, reason))
+  })
+}
+
+test "a vessel off the boil is the reason, though the steam is too cool as well" with scenarios {
+  var plant = kicap()
+  plant.feed.temperature_c = 5.0
+  plant.target_brix = 19.0
+  plant.steam_supply_c = 52.0
+  reasons = ["54.4", "54.5"].map(
+    needed => "it needs steam at {needed} °C, above the supply's 52 °C"
+  ) + ["B", "B", "C", "C"].map(vessel => "the sauce wouldn't come to the boil in {vessel}")
+
+  with_tool(() => {
+    expect run_briefly(plant)
+      == all_rejected("2 needing hotter steam, 4 leaving a vessel off the boil", reasons)
+  })
+}
+
 test "rises that use up the difference are announced, with no flows" with scenarios {
   stdout = """
     Vapor chain: steam → A → B → C → condenser

@@ -41,8 +41,11 @@ spec fn is_within_limits(plant: Plant, balance: Balance) -> Bool {
   never_scorches(plant, balance)
     and balance.total_rise() < plant.steam_supply_c - plant.condenser_c
     and balance.steam_temperature <= plant.steam_supply_c
-    and balance.steam > 0.0
-    and every stage in balance.stages { stage.vapor > 0.0 }
+    and boils_by_steam(balance)
+}
+
+spec fn boils_by_steam(balance: Balance) -> Bool {
+  balance.steam > 0.0 and every stage in balance.stages { stage.vapor > 0.0 }
 }
 
 // A balance that leaves out a working vessel doesn't pass.
@@ -96,6 +99,13 @@ pub fn try_order(plant: Plant, order: Order) -> Verdict {
   // If the rises use up the difference, that's the reason given, and no flows go with it.
   claim (result is :rejected(:rises_use_up_difference(_)))
     == rises_use_up_difference(plant, balances.solve(plant, order))
+
+  // Nobody is simply sent for hotter steam unless that's all that the order lacks.
+  claim if result is :rejected(reason) and cause_of(reason) == :cool_steam {
+    balances.solve(plant, order) is some(balance)
+      and never_scorches(plant, balance)
+      and boils_by_steam(balance)
+  }
 
   // The steam that's needed is named just when the file would be accepted with that as its supply.
   claim if result is :rejected(:steam_too_cool(named)) {

@@ -1,4 +1,7 @@
-import ./samples { by_brix, kicap, measured_between, order_of, vessels_of }
+import random
+import ./samples {
+  by_brix, kicap, measured_between, order_of, random_order, random_plant, vessels_of,
+}
 
 // The example, with a sauce that can stand the forward order.
 fn hardy_kicap() -> Plant {
@@ -58,6 +61,31 @@ test "the steam that's said to be needed is enough" {
   :rejected(:steam_too_cool(some(needed))) = forward(plant) else panic("80 °C is too cool")
   plant.steam_supply_c = needed + 0.001
   expect forward(plant) is :usable(_)
+}
+
+test "an order that's sent for hotter steam runs on it" {
+  var sent_count = 0
+  for seed in 0..5000 {
+    var rng = random.new(u64(seed))
+    var plant = random_plant(edit rng, 1 + seed % 4)
+    order = random_order(edit rng, plant.vessels.size)
+    :rejected(:steam_too_cool(named)) = try_order(plant, order) else continue
+    sent_count += 1
+
+    // These tables reach as far as a supply can, so only steam that's hotter still has no name.
+    plant.steam_supply_c = named else water.hottest
+    if named is none {
+      expect try_order(plant, order) == :rejected(:steam_too_cool(none))
+      balance = balances.solve(plant, order) else panic("it had a balance")
+      expect balance.stages.all(
+        stage => stage.vapor > 0.0 and stage.sauce_temperature() <= plant.sauce.scorching_c
+      )
+    } else {
+      expect try_order(plant, order) is :usable(_)
+    }
+  }
+
+  expect sent_count > 100
 }
 
 test "hotter steam isn't suggested for an order that would then scorch" {

@@ -2,7 +2,6 @@
 
 ## Open questions
 - **Should the rises be judged at temperatures that the plant can't reach?** They're judged at the balance that would meet the target with hot enough steam. If the table's rises grow with temperature, an overloaded plant can be told that rises of 13.1 °C use up its 13 °C, though a much slower feed would work. The alternative is to blame the rises only if even the least that the table allows use up the difference, and otherwise to ask for hotter steam.
-- **Should "needs hotter steam" be the reason if hotter steam wouldn't help?** It is if the balance is beyond the tables, or has a vessel off the boil. At 12,000 kg/h, the example's A → B → C "needs steam above the supply's 120 °C", though that would scorch the sauce. The alternative is to give the other reason, with no temperature.
 
 ## Rules that must always hold
 1. The sauce visits each working vessel exactly once in every order tried, and every such order is tried.
@@ -14,6 +13,7 @@
 7. A pump is shown wherever the sauce moves to a vessel that isn't at a lower pressure, and nowhere else.
 8. If my tables reach the scorching temperature, a hotter supply never gets my file refused, costs me an order or changes its figures. With shorter tables, it can only get the file refused.
 9. No sauce temperature is printed from beyond either table. The feed's is my own figure, and doesn't come from them.
+10. I'm never simply sent for hotter steam when that steam would scorch the sauce or leave a vessel off the boil.
 
 ## Other rules
 - The condenser is held at its temperature, and the steam is throttled down from its supply to hit the target. The "available temperature difference" is the supply's temperature less the condenser's.
@@ -23,8 +23,9 @@
 - If an order has several balances, the first that the solver finds counts, with no warning.
 - The sauce may reach its scorching temperature exactly. Rises that exactly equal the available difference use it up.
 - The rises depend on the order, so they're judged for each one, at the balance that would meet the target if the steam were hot enough. If no balance is found, they're judged by the least that the table allows, and no total is printed.
-- An order gets one reason for its rejection. Used-up rises come first, and then a scorching feed. Scorching in a vessel comes before a need for hotter steam, unless that balance is beyond the tables or has a vessel off the boil.
-- A balance whose figures don't add up, to a part in a million or a millionth of a degree, is never offered. Its order is reported as unsolved.
+- A rejected order with a balance gets the first of these that applies: used-up rises, a scorching feed, a vessel off the boil, flashing past the target, scorching in a vessel, and hotter steam. The vessel that's named is the first such one in the vapor chain. An order with no balance can only get the first two, and is otherwise unsolved.
+- An order that scorches in a vessel is counted as scorching the sauce. If the supply is too cool as well, it's told that hotter steam would scorch the sauce, with no vessel or temperature.
+- A balance whose figures don't add up, to a part in a million or a millionth of a degree, is never offered. Its order is reported as unsolved, and so is one whose steam is too large to compute.
 - The steam temperature that a rejected order needs is rounded up, and is named just when the file would be accepted with that figure as its supply.
 - A scorching sauce's temperature is rounded up too, and is left out if any vessel is hotter than either table reaches. The rise table has to reach the temperature at which water would boil in the vessel, and the heat transfer table the sauce's.
 - Orders are tried in dictionary order of the vessels' places in the file. Ties in steam use, and rejected orders, are listed that way too.

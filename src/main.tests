@@ -161,7 +161,7 @@ test "each other rejection is explained, and small flows get more places" with s
   (from, to, line) = each(
     (`"temperature_c": 30`, `"temperature_c": 96`, "is fed at 96 °C, and scorches above 95 °C"),
     (": 120", ": 107", "B → C → A  it needs steam at 108.0 °C, above the supply's 107 °C"),
-    ("5000", "50000", "A → B → C  it needs steam above the supply's 120 °C"),
+    ("5000", "50000", "A → B → C  it needs steam above the supply's 120 °C, which would scorch"),
     (": 60", ": 18.1", "C → B → A  the sauce wouldn't come to the boil in C"),
     ("5000", "1e308", "A → B → C  the solver found no balance"),
     ("5000", "5", " 5.000 "),

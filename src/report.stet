@@ -203,6 +203,7 @@ fn explain(plant: Plant, reason: Rejection) -> Text {
     :scorches(vessel, some(reached)) =>
       "the sauce reaches {reached.to_fixed(1)} °C in {plant.vessels[vessel].name}, {scorching}"
     :scorches(vessel, none) => "the sauce gets too hot in {plant.vessels[vessel].name}, {scorching}"
+    :hotter_steam_scorches => "it needs steam above {supply}, which would scorch the sauce"
     :steam_too_cool(some(needed)) => "it needs steam at {needed.to_fixed(1)} °C, above {supply}"
     :steam_too_cool(none) => "it needs steam above {supply}"
     :does_not_boil(vessel) => "the sauce wouldn't come to the boil in {plant.vessels[vessel].name}"

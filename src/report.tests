@@ -160,6 +160,7 @@ fn plain_reason(reason: Rejection) -> (Int, Text) {
     :feed_scorches => (1, "is fed at")
     :scorches(vessel, some(_)) => (1, "°C in {names_of([vessel])}, and scorches")
     :scorches(vessel, none) => (1, "too hot in {names_of([vessel])}, and scorches")
+    :hotter_steam_scorches => (1, "which would scorch the sauce")
     :steam_too_cool(some(_)) => (2, "needs steam at")
     :steam_too_cool(none) => (2, "needs steam above")
     :does_not_boil(vessel) => (3, "to the boil in {names_of([vessel])}")

@@ -3,17 +3,17 @@ import ./audit
 import ./balance as balances { Balance }
 import ./orders { Order }
 import ./plant as plants { Plant }
-import ./water
 
 // Why an order isn't ranked. None of these holds a flow, so none can be printed for such an order.
 // Their temperatures are rounded up, as they're printed.
 pub type Rejection =
   | rises_use_up_difference(total_rise: F64?)
   | feed_scorches
-  | steam_too_cool(needed: F64?)
   | does_not_boil(vessel: Int)
   | flashes_past_target
+  | hotter_steam_scorches
   | scorches(vessel: Int, temperature: F64?)
+  | steam_too_cool(needed: F64?)
   | unsolved
 
 // The kinds of rejection, for counting them.
@@ -22,6 +22,7 @@ pub type Cause = rises | scorching | cool_steam | no_boiling | flashing | unsolv
 pub table cause_of(reason: Rejection) -> Cause {
   :rises_use_up_difference(_)       => :rises
   :feed_scorches or :scorches(_, _) => :scorching
+  :hotter_steam_scorches            => :scorching
   :steam_too_cool(_)                => :cool_steam
   :does_not_boil(_)                 => :no_boiling
   :flashes_past_target              => :flashing
@@ -154,18 +155,20 @@ fn rejection(plant: Plant, balance: Balance) -> Rejection? {
 
   if is_scorching(plant, plant.feed.temperature_c) { return :feed_scorches }
 
-  is_steam_enough = balance.steam_temperature <= plant.steam_supply_c
-  if not is_steam_enough and not is_trustworthy(plant, balance) { return :steam_too_cool(none) }
-
   if balance.stages.find_where(stage => not (stage.vapor > 0.0)) is some(vessel) {
     return :does_not_boil(vessel)
   }
 
-  if not (balance.steam > 0.0) { return :flashes_past_target }
+  if balance.steam.is_nan() { return :unsolved }  // Its heats were too large to compute with.
+  if balance.steam <= 0.0 { return :flashes_past_target }
+
+  is_steam_enough = balance.steam_temperature <= plant.steam_supply_c
 
   // Scorching comes first, so that nobody is sent for hotter steam that would burn the sauce.
   scorched = balance.stages.find_where(stage => is_scorching(plant, stage.sauce_temperature()))
   if scorched is some(vessel) {
+    if not is_steam_enough { return :hotter_steam_scorches }
+
     reached = rounded_up(balance.stages[vessel].sauce_temperature())
     return :scorches(vessel, if is_within_tables(plant, balance) { reached } else { none })
   }
@@ -178,14 +181,6 @@ fn rejection(plant: Plant, balance: Balance) -> Rejection? {
 
 fn is_scorching(plant: Plant, temperature: F64) -> Bool {
   not (temperature <= plant.sauce.scorching_c)
-}
-
-// Whether hotter steam would really give this balance, as far as the tables can tell.
-fn is_trustworthy(plant: Plant, balance: Balance) -> Bool {
-  balance.steam > 0.0
-    and balance.steam_temperature <= water.hottest
-    and balance.stages.all(stage => stage.vapor > 0.0)
-    and is_within_tables(plant, balance)
 }
 
 // If one vessel is beyond a table, that spoils the figures of them all.

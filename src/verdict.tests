@@ -2,6 +2,7 @@ import random
 import ./samples {
   by_brix, kicap, measured_between, order_of, random_order, random_plant, vessels_of,
 }
+import ./water
 
 // The example, with a sauce that can stand the forward order.
 fn hardy_kicap() -> Plant {
@@ -48,7 +49,7 @@ test "rises that just equal the available difference use it up" {
   var plant = hardy_kicap()
   plant.sauce.boiling_point_rise_c = by_brix([(0.0, 10.0), (100.0, 10.0)])
   plant.steam_supply_c = 75.1
-  expect forward(plant) is :rejected(:scorches(0, _))
+  expect forward(plant) == :rejected(:hotter_steam_scorches)
   plant.steam_supply_c = 75.0
   expect forward(plant) == :rejected(:rises_use_up_difference(30.0))
   plant.sauce.scorching_c = 20.0
@@ -91,13 +92,13 @@ test "an order that's sent for hotter steam runs on it" {
 test "hotter steam isn't suggested for an order that would then scorch" {
   var plant = kicap()
   plant.steam_supply_c = 107.0
-  expect forward(plant) is :rejected(:scorches(0, _))
+  expect forward(plant) == :rejected(:hotter_steam_scorches)
 }
 
-test "no steam temperature is named if it's beyond the tables" {
+test "scorching is the reason however far beyond the tables the balance is" {
   var plant = hardy_kicap()
   plant.feed.rate_kg_h = each(12_000.0, 1e6)
-  expect forward(plant) == :rejected(:steam_too_cool(none))
+  expect forward(plant) == :rejected(:hotter_steam_scorches)
 }
 
 // The sauce would stay within the table, which ends at 130 °C, but the steam would be at 134.5 °C.
@@ -134,6 +135,38 @@ test "a hot feed can flash past the target with no steam" {
   plant.feed.temperature_c = 90.0
   plant.target_brix = 18.5
   expect forward(plant) == :rejected(:flashes_past_target)
+}
+
+test "flashing comes before hotter steam, but after a scorching feed" {
+  var plant = kicap()
+  plant.vessels = vessels_of([40.0, 1.0])
+  plant.feed.temperature_c = 90.0
+  plant.target_brix = 18.5
+  plant.steam_supply_c = each(50.0, 120.0)
+  balance = balances.solve(plant, Order.forward(2)) else panic("there's a solution")
+  expect balance.steam_temperature > 50.0
+  expect forward(plant) == :rejected(:flashes_past_target)
+  plant.sauce.scorching_c = 89.0
+  expect forward(plant) == :rejected(:feed_scorches)
+}
+
+test "a vessel off the boil comes before scorching, however hot the steam that's needed" {
+  var plant = kicap()
+  plant.feed = plants.Feed { rate_kg_h: 50_000.0, brix: 18.0, temperature_c: 5.0 }
+  plant.target_brix = 19.0
+  plant.sauce.scorching_c = 80.0
+  order = order_of([2, 1, 0])
+  balance = balances.solve(plant, order) else panic("there's a solution")
+  expect balance.steam_temperature > 120.0 and balance.stages[0].sauce_temperature() > 80.0
+  expect try_order(plant, order) == :rejected(:does_not_boil(2))
+}
+
+// The heat that the feed gives up and the heat that boiling takes are both infinite.
+test "steam that can't be computed isn't blamed on flashing or on the supply" {
+  var plant = kicap()
+  plant.vessels = vessels_of([40.0])
+  plant.feed = plants.Feed { rate_kg_h: 1e308, brix: 18.0, temperature_c: 90.0 }
+  expect forward(plant) == :rejected(:unsolved)
 }
 
 test "numbers too large to compute with are reported as unsolved" {

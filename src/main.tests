@@ -2,6 +2,7 @@
 import json
 import server/scenarios { CommandResult, run_command }
 import ./samples { kicap, kicap_file, measured_between }
+import ./sauce_table { Row, SauceTable }
 
 const kicap_report: Str = embed "../examples/kicap.txt"
 
@@ -126,6 +127,47 @@ test "a vessel off the boil is the reason, though the steam is too cool as well"
   with_tool(() => {
     expect run_briefly(plant)
       == all_rejected("2 needing hotter steam, 4 leaving a vessel off the boil", reasons)
+  })
+}
+
+// These rises grow with temperature, and this feed rate would take the sauce far above the supply.
+test "the rises aren't blamed for an overload" with scenarios {
+  var plant = kicap()
+  plant.feed.rate_kg_h = 12_000.0
+  plant.steam_supply_c = 65.0
+  plant.sauce.boiling_point_rise_c = SauceTable {
+    temperatures_c: [40.0, 200.0],
+    rows: [Row { brix: 10.0, values: [1.0, 4.0] }, Row { brix: 70.0, values: [9.0, 20.0] }],
+  }
+
+  plant.sauce.heat_transfer_w_m2_k.temperatures_c = [40.0, 200.0]
+  reason: Text = "it needs steam above the supply's 65 °C, which would scorch the sauce"
+  with_tool(() => {
+    expect run_briefly(plant) == all_rejected("6 scorching the sauce", List.filled(6, reason))
+    plant.feed.rate_kg_h = 300.0
+    expect run_briefly(plant).stdout.contains("Tried 6 orders: 6 usable.")
+  })
+}
+
+test "the rises that are printed are those at a thousandth of the feed" with scenarios {
+  stdout = """
+    Vapor chain: steam → A → B → C → condenser
+    Tried 6 orders: 0 usable, 6 with no temperature difference left.
+    Boiling point rises use up the available temperature difference of 10.0 °C, so there are no flows to give.
+
+    Rejected
+    A → B → C  boiling point rises of 11.5 °C use up the available 10.0 °C
+    A → C → B  boiling point rises of 11.6 °C use up the available 10.0 °C
+    B → A → C  boiling point rises of 11.6 °C use up the available 10.0 °C
+    B → C → A  boiling point rises of 11.3 °C use up the available 10.0 °C
+    C → A → B  boiling point rises of 11.4 °C use up the available 10.0 °C
+    C → B → A  boiling point rises of 11.4 °C use up the available 10.0 °C
+
+    """
+
+  with_tool(() => {
+    expect run_command("- --brief", input: kicap_file.replace(": 120", ": 55"))
+      == CommandResult { exit_code: 1, stdout }
   })
 }
 

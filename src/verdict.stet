@@ -129,6 +129,21 @@ pub fn try_order(plant: Plant, order: Order) -> Verdict {
   if audit.adds_up(plant, order, solution) { :usable(solution) } else { :rejected(:unsolved) }
 }
 
+// The rises are never blamed for an order that runs at a thousandth of the feed. For an order with
+// no balance that rests on the least rises in the table, so it's left to a test.
+pub proof fn overload_is_not_blamed_on_rises(
+  plant: Plant,
+  order: Order,
+  slow_rate: plants.Positive,
+) {
+  require order.vessels.size == plant.vessels.size > 0, slow_rate == plant.feed.rate_kg_h / 1000.0
+
+  spec slow = Plant { ..plant, feed: plants.Feed { ..plant.feed, rate_kg_h: slow_rate } }
+  claim if try_order(slow, order) is :usable(_) and balances.solve(plant, order) is not none {
+    try_order(plant, order) is not :rejected(:rises_use_up_difference(_))
+  }
+}
+
 // What the plant file alone can tell about an order.
 fn rejection_without_balance(plant: Plant) -> Rejection {
   if not (plant.least_total_rise() < plant.available_difference()) {

@@ -56,6 +56,38 @@ test "rises that just equal the available difference use it up" {
   expect forward(plant) == :rejected(:rises_use_up_difference(30.0))
 }
 
+// Each supply is just enough for the slow feed. A huge plant has no balance at its full feed.
+test "the rises are never blamed for an order that runs at a thousandth of the feed" {
+  (is_huge, plant_count) = each((false, 3000), (true, 100))
+  var slow_count = 0, unsolved_count = 0
+  for seed in 0..plant_count {
+    var rng = random.new(u64(seed))
+    var plant = random_plant(edit rng, 1 + seed % 4)
+    if is_huge {
+      for edit vessel in plant.vessels {
+        vessel.area_m2 = vessel.area_m2 / plant.feed.rate_kg_h * 1e305
+      }
+
+      plant.feed.rate_kg_h = 1e307
+    }
+
+    order = random_order(edit rng, plant.vessels.size)
+    var slow = copy plant
+    slow.feed.rate_kg_h /= 1000.0
+    :usable(balance) = try_order(slow, order) else continue
+    slow.steam_supply_c = balance.steam_temperature
+    plant.steam_supply_c = balance.steam_temperature
+    expect try_order(slow, order) is :usable(_)
+
+    outcome = try_order(plant, order)
+    expect outcome is not :rejected(:rises_use_up_difference(_))
+    slow_count += 1
+    if outcome == :rejected(:unsolved) { unsolved_count += 1 }
+  }
+
+  expect slow_count > plant_count / 2 and (unsolved_count > 20) == is_huge
+}
+
 test "the steam that's said to be needed is enough" {
   var plant = hardy_kicap()
   plant.steam_supply_c = 80.0

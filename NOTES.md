@@ -1,12 +1,12 @@
 # Notes
 
 ## Open questions
-- **Should the rises be judged at temperatures that the plant can't reach?** They're judged at the balance that would meet the target with hot enough steam. If the table's rises grow with temperature, an overloaded plant can be told that rises of 13.1 °C use up its 13 °C, though a much slower feed would work. The alternative is to blame the rises only if even the least that the table allows use up the difference, and otherwise to ask for hotter steam.
+None.
 
 ## Rules that must always hold
 1. The sauce visits each working vessel exactly once in every order tried, and every such order is tried.
 2. An order that takes the sauce above its scorching temperature anywhere is never offered.
-3. If boiling point rises use up the available temperature difference, I'm told so and given no flows.
+3. If boiling point rises use up the available temperature difference, I'm given no flows, and I'm told so unless they leave some of it at a thousandth of my feed.
 4. The flows that I'm given add up: no water, solids or heat appear or vanish, each vessel's area passes its heat, and the sauce ends at the target thickness.
 5. I'm never offered an order that the plant can't run: one with a negative flow, or that needs hotter steam than I have.
 6. No order is ranked above one that uses less steam.
@@ -14,6 +14,7 @@
 8. If my tables reach the scorching temperature, a hotter supply never gets my file refused, costs me an order or changes its figures. With shorter tables, it can only get the file refused.
 9. No sauce temperature is printed from beyond either table. The feed's is my own figure, and doesn't come from them.
 10. I'm never simply sent for hotter steam when that steam would scorch the sauce or leave a vessel off the boil.
+11. The rises are never blamed for an order that runs at a thousandth of my feed.
 
 ## Other rules
 - The condenser is held at its temperature, and the steam is throttled down from its supply to hit the target. The "available temperature difference" is the supply's temperature less the condenser's.
@@ -22,7 +23,7 @@
 - Thickness is dissolved solids, in °Brix.
 - If an order has several balances, the first that the solver finds counts, with no warning.
 - The sauce may reach its scorching temperature exactly. Rises that exactly equal the available difference use it up.
-- The rises depend on the order, so they're judged for each one, at the balance that would meet the target if the steam were hot enough. If no balance is found, they're judged by the least that the table allows, and no total is printed.
+- The rises depend on the order, so they're judged for each one, at the balance that would meet the target if the steam were hot enough. They're blamed only if they use up the difference both at the file's feed rate and at a thousandth of it, and the total at the thousandth is printed. If the slow feed has no balance, they're judged and printed by the file's rate alone. If the file's rate has none, they're judged by the least that the table allows, and no total is printed.
 - A rejected order with a balance gets the first of these that applies: used-up rises, a scorching feed, a vessel off the boil, flashing past the target, scorching in a vessel, and hotter steam. The vessel that's named is the first such one in the vapor chain. An order with no balance can only get the first two, and is otherwise unsolved.
 - An order that scorches in a vessel is counted as scorching the sauce. If the supply is too cool as well, it's told that hotter steam would scorch the sauce, with no vessel or temperature.
 - A balance whose figures don't add up, to a part in a million or a millionth of a degree, is never offered. Its order is reported as unsolved, and so is one whose steam is too large to compute.

@@ -1,7 +1,7 @@
 // Tries every order, and ranks those that the plant can run.
 part proofs/comparison
 
-import ./balance as balances { Balance }
+import ./balance { Balance }
 import ./orders { Order, precedes }
 import ./plant as plants { Plant }
 import ./verdict { Cause, Rejection, Verdict, is_usable }
@@ -36,8 +36,7 @@ pub fn compare(plant: Plant, limit: Int) -> Comparison {
 
   // An order is rejected for its rises if they use up the difference, and only then.
   claim every trial in result.trials {
-    is_rejected_for(trial, :rises)
-      == verdict.rises_use_up_difference(plant, balances.solve(plant, trial.order))
+    is_rejected_for(trial, :rises) == verdict.rises_use_up_difference(plant, trial.order)
   }
 
   claim every entry in result.ranked { is_usable(plant, entry.order, entry.balance) }
@@ -70,8 +69,7 @@ pub fn compare(plant: Plant, limit: Int) -> Comparison {
     }
 
     invariant every trial in found.trials {
-      is_rejected_for(trial, :rises)
-        == verdict.rises_use_up_difference(plant, balances.solve(plant, trial.order))
+      is_rejected_for(trial, :rises) == verdict.rises_use_up_difference(plant, trial.order)
     }
 
     invariant counts_all(found)

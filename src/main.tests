@@ -178,8 +178,8 @@ test "rises that use up the difference are announced, with no flows" with scenar
     Boiling point rises use up the available temperature difference of 9.0 °C, so there are no flows to give.
 
     Rejected
-    A → B → C  boiling point rises of 11.3 °C use up the available 9.0 °C
-    A → C → B  boiling point rises of 11.7 °C use up the available 9.0 °C
+    A → B → C  boiling point rises of 11.5 °C use up the available 9.0 °C
+    A → C → B  boiling point rises of 11.6 °C use up the available 9.0 °C
     … and 4 more, which a larger --top shows.
 
     """
@@ -192,9 +192,9 @@ test "rises that use up the difference are announced, with no flows" with scenar
 
 test "rises that use up the difference in only some orders are counted" with scenarios {
   with_tool(() => {
-    run = run_command("- --top 1", input: kicap_file.replace(": 120", ": 56.6"))
+    run = run_command("- --top 1", input: kicap_file.replace(": 120", ": 56.5"))
     expect run.exit_code == 1
-    expect run.stdout.contains("1 with no temperature difference left, 2 scorching the sauce, 3 ")
+    expect run.stdout.contains("2 with no temperature difference left, 1 scorching the sauce, 3 ")
     expect run.stdout.contains("No usable order") and not run.stdout.contains("kg/h")
   })
 }

@@ -2,7 +2,6 @@
 part proofs/report
 
 import unicode { Align }
-import ./balance as balances
 import ./comparison { Comparison, Ranked, Rejected }
 import ./orders { Order }
 import ./plant as plants { Plant }
@@ -57,9 +56,7 @@ pub fn write(plant: Plant, found: Comparison, is_brief: Bool = false) -> Text {
 pub proof fn used_up_rises_are_announced(plant: Plant, limit: Int, is_brief: Bool) {
   require plant.vessels.size > 0, limit > 0
   require every order: Order {
-    if order.vessels.size == plant.vessels.size {
-      verdict.rises_use_up_difference(plant, balances.solve(plant, order))
-    }
+    if order.vessels.size == plant.vessels.size { verdict.rises_use_up_difference(plant, order) }
   }
 
   claim if comparison.compare(plant, limit) returns found {

@@ -1,6 +1,6 @@
 // Reads back the reports of random plants, and checks every figure that's printed.
 import random
-import ./balance { Balance }
+import ./balance as balances { Balance }
 import ./samples {
   between, by_brix, kicap, measured_between, order_of, random_order, random_plant, stepped_transfer,
   vessels_of,

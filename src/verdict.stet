@@ -57,16 +57,17 @@ spec fn never_scorches(plant: Plant, balance: Balance) -> Bool {
   }
 }
 
-// Whether the rises leave nothing of the difference between the steam supply and the condenser. If
-// no balance was found, they're the least that the table allows.
-pub spec fn rises_use_up_difference(plant: Plant, solution: Balance?) -> Bool {
-  total = if solution is some(balance) {
-    balance.stages.sum(stage => stage.rise)
-  } else {
-    plant.least_total_rise()
-  }
+// Whether the rises leave nothing of the difference between the steam supply and the condenser, in
+// the order's balance and in any that the slow feed has. If the order has no balance, they're the
+// least that the table allows.
+pub spec fn rises_use_up_difference(plant: Plant, order: Order) -> Bool {
+  if not (order.vessels.size == plant.vessels.size > 0) { return false }
 
-  not (total < plant.steam_supply_c - plant.condenser_c)
+  available = plant.steam_supply_c - plant.condenser_c
+  balance = balances.solve(plant, order) else return not (plant.least_total_rise() < available)
+  not (balance.stages.sum(stage => stage.rise) < available)
+    and not (slow_balance(plant, order) is some(slow)
+      and slow.stages.sum(stage => stage.rise) < available)
 }
 
 // The rise table goes by the temperature of boiling water, and the other by the sauce's.
@@ -98,8 +99,7 @@ pub fn try_order(plant: Plant, order: Order) -> Verdict {
       and audit.adds_up(plant, order, balance))
 
   // If the rises use up the difference, that's the reason given, and no flows go with it.
-  claim (result is :rejected(:rises_use_up_difference(_)))
-    == rises_use_up_difference(plant, balances.solve(plant, order))
+  claim (result is :rejected(:rises_use_up_difference(_))) == rises_use_up_difference(plant, order)
 
   // Nobody is simply sent for hotter steam unless that's all that the order lacks.
   claim if result is :rejected(reason) and cause_of(reason) == :cool_steam {
@@ -125,7 +125,7 @@ pub fn try_order(plant: Plant, order: Order) -> Verdict {
   claim if result is :rejected(:unsolved) { plant.feed.temperature_c <= plant.sauce.scorching_c }
 
   solution = balances.solve(plant, order) else return :rejected(rejection_without_balance(plant))
-  if rejection(plant, solution) is some(reason) { return :rejected(reason) }
+  if rejection(plant, order, solution) is some(reason) { return :rejected(reason) }
   if audit.adds_up(plant, order, solution) { :usable(solution) } else { :rejected(:unsolved) }
 }
 
@@ -154,18 +154,16 @@ fn rejection_without_balance(plant: Plant) -> Rejection {
 }
 
 // Returns the first reason that applies. Each test is written so that a NaN is rejected.
-fn rejection(plant: Plant, balance: Balance) -> Rejection? {
-  require balance.stages.size == plant.vessels.size
+fn rejection(plant: Plant, order: Order, balance: Balance) -> Rejection? {
+  require order.vessels.size == balance.stages.size == plant.vessels.size, plant.vessels.size > 0
 
   claim (result is none) == is_within_limits(plant, balance)
 
-  // If the rises use up the difference, that's the reason given, whatever else is wrong.
-  claim if balance.total_rise() >= plant.steam_supply_c - plant.condenser_c {
-    result is some(:rises_use_up_difference(_))
-  }
-
-  if not (balance.total_rise() < plant.available_difference()) {
-    return :rises_use_up_difference(balance.total_rise())
+  // An overload takes the sauce to temperatures whose rises a slower feed wouldn't meet.
+  is_difference_left = balance.total_rise() < plant.available_difference()
+  if not is_difference_left {
+    total = (slow_balance(plant, order) else balance).total_rise()
+    if not (total < plant.available_difference()) { return :rises_use_up_difference(total) }
   }
 
   if is_scorching(plant, plant.feed.temperature_c) { return :feed_scorches }
@@ -177,7 +175,7 @@ fn rejection(plant: Plant, balance: Balance) -> Rejection? {
   if balance.steam.is_nan() { return :unsolved }  // Its heats were too large to compute with.
   if balance.steam <= 0.0 { return :flashes_past_target }
 
-  is_steam_enough = balance.steam_temperature <= plant.steam_supply_c
+  is_steam_enough = is_difference_left and balance.steam_temperature <= plant.steam_supply_c
 
   // Scorching comes first, so that nobody is sent for hotter steam that would burn the sauce.
   scorched = balance.stages.find_where(stage => is_scorching(plant, stage.sauce_temperature()))
@@ -192,6 +190,14 @@ fn rejection(plant: Plant, balance: Balance) -> Rejection? {
 
   needed = rounded_up(balance.steam_temperature)
   :steam_too_cool(if plant.allows_supply(needed) { needed } else { none })
+}
+
+// The order's balance at a thousandth of the feed rate, if it has one.
+fn slow_balance(plant: Plant, order: Order) -> Balance? {
+  require order.vessels.size == plant.vessels.size > 0
+
+  rate_kg_h = try plants.Positive.of(plant.feed.rate_kg_h / 1000.0)
+  balances.solve(Plant { ..plant, feed: plants.Feed { ..plant.feed, rate_kg_h } }, order)
 }
 
 fn is_scorching(plant: Plant, temperature: F64) -> Bool {

@@ -56,6 +56,27 @@ test "rises that just equal the available difference use it up" {
   expect forward(plant) == :rejected(:rises_use_up_difference(30.0))
 }
 
+// Forward, the rises are 11.3 °C, or 11.5 with the slow feed. The other order's are 11.7 and 11.6.
+test "rises that use up the difference at only one of the two feed rates aren't blamed" {
+  (vessels, between, below) = each(([0, 1, 2], 56.4, 56.2), ([0, 2, 1], 56.65, 56.5))
+  var plant = hardy_kicap()
+  plant.steam_supply_c = between
+  expect try_order(plant, order_of(vessels)) is :rejected(:steam_too_cool(some(_)))
+  plant.steam_supply_c = below
+  expect try_order(plant, order_of(vessels)) is :rejected(:rises_use_up_difference(some(_)))
+}
+
+// A thousandth of this feed rate rounds to zero.
+test "if the slow feed has no balance, the rises are judged by the file's rate" {
+  var plant = kicap()
+  plant.vessels = vessels_of([40.0])
+  plant.feed.rate_kg_h = 1e-321
+  plant.steam_supply_c = 50.0
+  balance = balances.solve(plant, Order.forward(1)) else panic("there's a solution")
+  expect slow_balance(plant, Order.forward(1)) is none
+  expect forward(plant) == :rejected(:rises_use_up_difference(balance.total_rise()))
+}
+
 // Each supply is just enough for the slow feed. A huge plant has no balance at its full feed.
 test "the rises are never blamed for an order that runs at a thousandth of the feed" {
   (is_huge, plant_count) = each((false, 3000), (true, 100))

@@ -129,6 +129,25 @@ pub fn try_order(plant: Plant, order: Order) -> Verdict {
   if audit.adds_up(plant, order, solution) { :usable(solution) } else { :rejected(:unsolved) }
 }
 
+// A hotter supply never costs an order, or changes its figures.
+pub proof fn hotter_supply_keeps_order(plant: Plant, order: Order, hotter: plants.Celsius) {
+  require order.vessels.size == plant.vessels.size > 0, hotter >= plant.steam_supply_c
+
+  claim if try_order(plant, order) is :usable(balance) {
+    try_order(Plant { ..plant, steam_supply_c: hotter }, order) is :usable(same)
+      and identical(same, balance)
+  }
+
+  balances.supply_is_ignored(plant, order, hotter)
+  spec other = Plant { ..plant, steam_supply_c: hotter }
+  prove plant.steam_supply_c - plant.condenser_c <= hotter - plant.condenser_c
+  if try_order(plant, order) is :usable(balance) {
+    prove identical(balances.solve(other, order), some(balance))
+    prove is_within_limits(other, balance)
+    prove audit.adds_up(other, order, balance)
+  }
+}
+
 // The rises are never blamed for an order that runs at a thousandth of the feed. For an order with
 // no balance that rests on the least rises in the table, so it's left to a test.
 pub proof fn overload_is_not_blamed_on_rises(

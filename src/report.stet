@@ -152,7 +152,6 @@ fn pump_list(plant: Plant, needed: [Pump]) -> Text {
   claim every pump in needed { result.contains(pump_place(plant, pump)) }
 
   places = needed.map(pump => pump_place(plant, pump))
-  proof joined_has_each(places.map(place => place.bytes), ", ")
   if places.is_empty() { "none" } else { places.join(", ") }
 }
 

@@ -2,6 +2,7 @@ import random
 import ./samples {
   by_brix, kicap, measured_between, order_of, random_order, random_plant, vessels_of,
 }
+import ./sauce_table { Row, SauceTable }
 import ./water
 
 // The example, with a sauce that can stand the forward order.
@@ -158,6 +159,16 @@ test "scorching is the reason however far beyond the tables the balance is" {
 test "steam that's beyond a table is named only if that table reaches scorching" {
   var plant = kicap()
   plant.feed.rate_kg_h = 7500.0
+  if each(false, true) {  // Make the rise table the one that ends there.
+    edit sauce = plant.sauce
+    sauce.boiling_point_rise_c = measured_between(sauce.boiling_point_rise_c, 40.0, 130.0)
+    transfer = sauce.heat_transfer_w_m2_k
+    sauce.heat_transfer_w_m2_k = SauceTable {
+      temperatures_c: transfer.temperatures_c + [200.0],
+      rows: transfer.rows.map(row => Row { ..row, values: row.values + [row.values[1]] }),
+    }
+  }
+
   plant.sauce.scorching_c = 130.0
   expect forward(plant) == :rejected(:steam_too_cool(134.5))
   plant.sauce.scorching_c = 130.1

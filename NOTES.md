@@ -1,7 +1,7 @@
 # Notes
 
 ## Open questions
-None.
+- Are rules 3, 8 and 11 about one feed rate at a time? I took it that they are. With `--capacity`, hotter steam can raise an order's most feed, and the figures with it, as the ticket's cases show. And "my feed" is then the rate that a reason is given for: the starting rate, or one step above the most feed.
 
 ## Rules that must always hold
 1. The sauce visits each working vessel exactly once in every order tried, and every such order is tried.
@@ -9,12 +9,15 @@ None.
 3. If boiling point rises use up the available temperature difference, I'm given no flows, and I'm told so unless they leave some of it at a thousandth of my feed.
 4. The flows that I'm given add up: no water, solids or heat appear or vanish, each vessel's area passes its heat, and the sauce ends at the target thickness.
 5. I'm never offered an order that the plant can't run: one with a negative flow, or that needs hotter steam than I have.
-6. No order is ranked above one that uses less steam.
+6. In the ordinary report, no order is ranked above one that uses less steam.
 7. A pump is shown wherever the sauce moves to a vessel that isn't at a lower pressure, and nowhere else.
 8. If my tables reach the scorching temperature, a hotter supply never gets my file refused, costs me an order or changes its figures. With shorter tables, it can only get the file refused.
 9. No sauce temperature is printed from beyond either table. The feed's is my own figure, and doesn't come from them.
 10. I'm never simply sent for hotter steam when that steam would scorch the sauce or leave a vessel off the boil.
 11. The rises are never blamed for an order that runs at a thousandth of my feed.
+12. If I put an order's most feed into my file, the ordinary report calls that order usable, with the same figures. So it never scorches, and its flows add up.
+13. One step faster it isn't usable, for the reason under "Limited by", unless that's the end of the search.
+14. An order that runs at my starting rate is never rejected by `--capacity`, or given a most feed below that rate.
 
 ## Other rules
 - The condenser is held at its temperature, and the steam is throttled down from its supply to hit the target. The "available temperature difference" is the supply's temperature less the condenser's.
@@ -29,7 +32,8 @@ None.
 - A balance whose figures don't add up, to a part in a million or a millionth of a degree, is never offered. Its order is reported as unsolved, and so is one whose steam is too large to compute.
 - The steam temperature that a rejected order needs is rounded up, and is named just when the file would be accepted with that figure as its supply.
 - A scorching sauce's temperature is rounded up too, and is left out if any vessel is hotter than either table reaches. The rise table has to reach the temperature at which water would boil in the vessel, and the heat transfer table the sauce's.
-- Orders are tried in dictionary order of the vessels' places in the file. Ties in steam use, and rejected orders, are listed that way too.
-- Flows have one decimal place, or three if the feed is under 100 kg/h.
+- Orders are tried in dictionary order of the vessels' places in the file. Ties in steam use, and rejected orders, are listed that way too. With `--capacity`, a tie in most feed goes to less steam first.
+- Rates and flows have one decimal place, or three if the file's rate is under 100 kg/h, whatever an order's most feed is. The file's rate sets the step of `--capacity` too, so 99.999 kg/h starts at 100 and goes in hundredths.
+- The limit of 10,000,000 kg/h is on the file's rate, and only with `--capacity`. A most feed may be above it.
 - A plant file with an unknown field, two vessels of one name or no working vessel is refused. So is one whose steam supply isn't hotter than its condenser, or whose target isn't thicker than its feed.
 - Names that differ only in the spaces around them, or in how an accent was typed, are one name. Case counts.

@@ -174,6 +174,14 @@ fn Plant.hottest_to_span(self, supply: F64) -> F64 {
   if @sauce.scorching_c < supply { max(@sauce.scorching_c, @condenser_c) } else { supply }
 }
 
+// The same plant, with only its feed rate changed.
+pub fn Plant.fed_at(self, rate_kg_h: Positive) -> Plant {
+  Plant { ..self, feed: Feed { ..@feed, rate_kg_h } }
+}
+
+// Such a plant needs finer figures, so that its orders can be told apart.
+pub fn Plant.is_bench_sized(self) -> Bool { @feed.rate_kg_h < 100.0 }
+
 // These three are in kg/h.
 pub fn Plant.solids(self) -> F64 { @feed.rate_kg_h * (@feed.brix / 100.0) }
 pub fn Plant.product(self) -> F64 { @feed.rate_kg_h * (@feed.brix / @target_brix) }

@@ -282,8 +282,7 @@ fn pump_place(plant: Plant, pump: Pump) -> Text {
   route(plant, [pump.from, pump.to])
 }
 
-// For kg/h or kW. A bench-sized plant gets more decimal places, so that its orders can be told
-// apart.
+// For kg/h or kW.
 fn rate(plant: Plant, amount: F64) -> Text {
-  amount.to_fixed(if plant.feed.rate_kg_h < 100.0 { 3 } else { 1 })
+  amount.to_fixed(if plant.is_bench_sized() { 3 } else { 1 })
 }

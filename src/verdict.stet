@@ -216,7 +216,7 @@ fn slow_balance(plant: Plant, order: Order) -> Balance? {
   require order.vessels.size == plant.vessels.size > 0
 
   rate_kg_h = try plants.Positive.of(plant.feed.rate_kg_h / 1000.0)
-  balances.solve(Plant { ..plant, feed: plants.Feed { ..plant.feed, rate_kg_h } }, order)
+  balances.solve(plant.fed_at(rate_kg_h), order)
 }
 
 fn is_scorching(plant: Plant, temperature: F64) -> Bool {

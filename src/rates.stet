@@ -1,0 +1,39 @@
+// The feed rates that the search for an order's most feed may try. They're counted in whole steps,
+// so that each is exactly the number that a plant file gives if its printed figure is typed in.
+import ./plant as plants { Plant, Positive }
+
+// The fastest feed that a search may start from, in kg/h.
+pub const max_start = 10_000_000.0
+
+pub type Steps = Int where it >= 1
+
+const doublings = 10
+
+fn steps_per_kg_h(plant: Plant) -> F64 {
+  if plant.is_bench_sized() { 100.0 } else { 1.0 }
+}
+
+// Dividing by 100 gives the float that's nearest to the decimal, and multiplying by 0.01 doesn't.
+pub fn in_kg_h(plant: Plant, steps: Steps) -> Positive { F64(steps) / steps_per_kg_h(plant) }
+
+// The file's rate, rounded up to a step.
+pub fn starting(plant: Plant) -> Steps {
+  require plant.feed.rate_kg_h <= max_start
+
+  // `ceil` would take 1.1 kg/h to 111 steps, since 1.1 * 100.0 is a little over 110.
+  below = (plant.feed.rate_kg_h * steps_per_kg_h(plant)).to_int() else panic("the rate is limited")
+  var steps: Steps = max(below, 1)
+  while in_kg_h(plant, steps) < plant.feed.rate_kg_h { steps += 1 }
+  steps
+}
+
+// The starting rate, and that rate halved or doubled up to ten times, from slowest to fastest.
+pub fn trials(start: Steps) -> List<Steps> {
+  var rates: List<Steps> = [start]
+  for _ in 0..doublings {
+    rates.insert(0, rates[0].ceil_div(2))
+    rates.push(rates[rates.size - 1] * 2)
+  }
+
+  rates
+}

@@ -1,0 +1,103 @@
+import random
+import ./samples { between, kicap, order_of, random_order, random_plant, random_stepped_plant }
+
+test "the example's orders are limited by the steam supply, or by scorching" {
+  expect most_feed(kicap(), order_of([2, 1, 0]))
+    == MostFeed { rate_kg_h: 6510.0, limit: :steam_too_cool(120.1) }
+  expect most_feed(kicap(), order_of([0, 1, 2]))
+    == MostFeed { rate_kg_h: 4457.0, limit: :scorches(0, 95.1) }
+}
+
+test "an order that's off the boil at the file's rate can have a faster most feed" {
+  var plant = kicap()
+  plant.feed.temperature_c = 10.0
+  plant.target_brix = 20.0
+  expect verdict.try_order(plant, order_of([2, 0, 1])) is :rejected(:does_not_boil(_))
+  expect most_feed(plant, order_of([2, 0, 1]))?.rate_kg_h == 42_892.0
+  expect most_feed(plant, order_of([2, 1, 0])) is none
+}
+
+// This order's limit is 6,510 kg/h.
+test "the search reaches ten doublings up and ten halvings down, and no further" {
+  order = order_of([2, 1, 0])
+  expect most_feed(kicap().fed_at(6.35), order) == MostFeed { rate_kg_h: 6502.4, limit: none }
+  expect most_feed(kicap().fed_at(6.36), order)?.limit is not none
+  expect most_feed(kicap().fed_at(6510.0 * 1024.0), order)?.rate_kg_h == 6510.0
+  expect most_feed(kicap().fed_at(6510.0 * 1024.0 + 0.5), order) is none
+}
+
+test "a most feed can be a single step" {
+  var plant = kicap().fed_at(each(1e-9, 0.01, 5.0))
+  for edit vessel in plant.vessels { vessel.area_m2 *= 2e-6 }
+  expect most_feed(plant, order_of([2, 1, 0]))?.rate_kg_h == 0.01
+}
+
+// Some are hard to solve, some start far from their limits, and some barely thicken the sauce.
+fn case_for(seed: Int) -> (Plant, Order) {
+  var rng = random.new(u64(seed))
+  var plant = if seed % 3 == 0 {
+    random_stepped_plant(edit rng, 2 + seed % 4)
+  } else {
+    random_plant(edit rng, 1 + seed % 4)
+  }
+
+  if seed % 5 == 0 {
+    plant.feed.rate_kg_h *= 10.0.pow(between(edit rng, -4.0, 2.0))
+  }
+
+  if seed % 7 == 0 {
+    plant.target_brix = plant.feed.brix * between(edit rng, 1.01, 1.2)
+  }
+
+  (plant, random_order(edit rng, plant.vessels.size))
+}
+
+fn verdict_at(take plant: Plant, order: Order, rate_kg_h: F64) -> Verdict {
+  plant.feed.rate_kg_h = rate_kg_h
+  verdict.try_order(plant, order)
+}
+
+// This works from the rules' own words, and doesn't use the module `rates`.
+test "the most feed of a random order meets each of its rules" {
+  var limited_count = 0, unlimited_count = 0, rejected_count = 0
+  for seed in 0..1500 {
+    (plant, order) = case_for(seed)
+    per_kg_h = if plant.feed.rate_kg_h < 100.0 { 100.0 } else { 1.0 }
+    start = (plant.feed.rate_kg_h * per_kg_h).ceil()
+    trials = List.filled_by(21, at => (start * 2.0.powi(at - 10)).ceil() / per_kg_h)
+    running = trials.filter(rate => verdict_at(plant, order, rate) is :usable(_))
+    most = most_feed(plant, order) else {
+      expect running.is_empty()
+      rejected_count += 1
+      continue
+    }
+
+    steps = (most.rate_kg_h * per_kg_h).round()
+    expect most.rate_kg_h == steps / per_kg_h
+    expect verdict_at(plant, order, most.rate_kg_h) is :usable(_)
+    expect not running.is_empty() and running.all(rate => rate <= most.rate_kg_h)
+    expect (most.limit is none) == running.has(trials[20])
+    if most.limit is some(reason) {
+      expect verdict_at(plant, order, (steps + 1.0) / per_kg_h) == :rejected(reason)
+      limited_count += 1
+    } else {
+      expect most.rate_kg_h == trials[20]
+      unlimited_count += 1
+    }
+  }
+
+  expect limited_count > 500 and unlimited_count > 10 and rejected_count > 100
+}
+
+test "a hotter supply never lowers a most feed" {
+  var raised_count = 0
+  for seed in 0..600 {
+    (plant, order) = case_for(seed)
+    most = most_feed(plant, order) else continue
+    hotter = most_feed(Plant { ..plant, steam_supply_c: 200.0 }, order)
+    expect hotter is some(found) and found.rate_kg_h >= most.rate_kg_h
+    if hotter?.rate_kg_h != most.rate_kg_h { raised_count += 1 }
+  }
+
+  expect raised_count > 50
+}

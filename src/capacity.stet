@@ -4,8 +4,8 @@ import ./plant as plants { Plant, Positive }
 import ./rates { Steps }
 import ./verdict { Rejection, Verdict }
 
-// The limit is why the order doesn't run one step faster. It's none at the end of the search.
-pub data MostFeed { rate_kg_h: Positive, limit: Rejection? }
+// The order is limited by its rejection one step faster. That's none at the end of the search.
+pub data MostFeed { rate_kg_h: Positive, limited_by: Rejection? }
 
 // Returns none if the order runs at no trial rate.
 pub fn most_feed(plant: Plant, order: Order) -> MostFeed? {
@@ -16,15 +16,16 @@ pub fn most_feed(plant: Plant, order: Order) -> MostFeed? {
   fastest = try trials.find_last_where(steps => try_at(plant, order, steps) is :usable(_))
   var running = trials[fastest]
   var failing = trials.get(fastest + 1)
-    else return MostFeed { rate_kg_h: rates.in_kg_h(plant, running), limit: none }
+    else return MostFeed { rate_kg_h: rates.in_kg_h(plant, running), limited_by: none }
 
   while failing - running > 1 {
     middle = running + (failing - running) / 2
     if try_at(plant, order, middle) is :usable(_) { running = middle } else { failing = middle }
   }
 
-  :rejected(limit) = try_at(plant, order, failing) else panic("it was rejected at this rate before")
-  MostFeed { rate_kg_h: rates.in_kg_h(plant, running), limit }
+  :rejected(reason) =
+    try_at(plant, order, failing) else panic("it was rejected at this rate before")
+  MostFeed { rate_kg_h: rates.in_kg_h(plant, running), limited_by: reason }
 }
 
 // What the ordinary report would say of the order, with only the feed rate changed.

@@ -3,9 +3,9 @@ import ./samples { between, kicap, order_of, random_order, random_plant, random_
 
 test "the example's orders are limited by the steam supply, or by scorching" {
   expect most_feed(kicap(), order_of([2, 1, 0]))
-    == MostFeed { rate_kg_h: 6510.0, limit: :steam_too_cool(120.1) }
+    == MostFeed { rate_kg_h: 6510.0, limited_by: :steam_too_cool(120.1) }
   expect most_feed(kicap(), order_of([0, 1, 2]))
-    == MostFeed { rate_kg_h: 4457.0, limit: :scorches(0, 95.1) }
+    == MostFeed { rate_kg_h: 4457.0, limited_by: :scorches(0, 95.1) }
 }
 
 test "an order that's off the boil at the file's rate can have a faster most feed" {
@@ -20,8 +20,8 @@ test "an order that's off the boil at the file's rate can have a faster most fee
 // This order's limit is 6,510 kg/h.
 test "the search reaches ten doublings up and ten halvings down, and no further" {
   order = order_of([2, 1, 0])
-  expect most_feed(kicap().fed_at(6.35), order) == MostFeed { rate_kg_h: 6502.4, limit: none }
-  expect most_feed(kicap().fed_at(6.36), order)?.limit is not none
+  expect most_feed(kicap().fed_at(6.35), order) == MostFeed { rate_kg_h: 6502.4, limited_by: none }
+  expect most_feed(kicap().fed_at(6.36), order)?.limited_by is not none
   expect most_feed(kicap().fed_at(6510.0 * 1024.0), order)?.rate_kg_h == 6510.0
   expect most_feed(kicap().fed_at(6510.0 * 1024.0 + 0.5), order) is none
 }
@@ -76,8 +76,8 @@ test "the most feed of a random order meets each of its rules" {
     expect most.rate_kg_h == steps / per_kg_h
     expect verdict_at(plant, order, most.rate_kg_h) is :usable(_)
     expect not running.is_empty() and running.all(rate => rate <= most.rate_kg_h)
-    expect (most.limit is none) == running.has(trials[20])
-    if most.limit is some(reason) {
+    expect (most.limited_by is none) == running.has(trials[20])
+    if most.limited_by is some(reason) {
       expect verdict_at(plant, order, (steps + 1.0) / per_kg_h) == :rejected(reason)
       limited_count += 1
     } else {

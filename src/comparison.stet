@@ -2,16 +2,30 @@
 part proofs/comparison
 
 import ./balance { Balance }
+import ./capacity
 import ./orders { Order, precedes }
-import ./plant as plants { Plant }
+import ./plant as plants { Plant, Positive }
+import ./rates
 import ./verdict { Cause, Rejection, Verdict, is_usable }
 
-pub data Ranked { order: Order, balance: Balance }
+// What the orders are ranked by.
+pub type Goal = least_steam | most_feed
+
+// The balance is at this feed rate. It's limited by its rejection one step faster, if that was
+// tried.
+pub data Ranked { order: Order, rate_kg_h: Positive, balance: Balance, limited_by: Rejection? }
 pub data Rejected { order: Order, reason: Rejection }
-pub data Trial { order: Order, outcome: Verdict }
+
+pub data Trial {
+  order: Order,
+  rate_kg_h: Positive,
+  outcome: Verdict,
+  limited_by: Rejection? = none,
+}
 
 // The counts are of all the orders, though the lists may hold only the first few.
 pub data Comparison {
+  goal: Goal = :least_steam,
   ranked: List<Ranked> = [],
   rejected: List<Rejected> = [],
   usable_count: Int = 0,
@@ -23,39 +37,50 @@ pub fn Comparison.rejected_count(self) -> Int { @rejection_counts.values().sum()
 
 // Keeps the best `limit` usable orders and the first `limit` rejected ones. Ten vessels have
 // millions of orders, so the rest are dropped along the way.
-pub fn compare(plant: Plant, limit: Int) -> Comparison {
+pub fn compare(plant: Plant, limit: Int, goal: Goal = :least_steam) -> Comparison {
   require plant.vessels.size > 0, limit > 0
+  require if goal == :most_feed { plant.feed.rate_kg_h <= rates.max_start }
+
+  claim result.goal == goal
 
   // Every order of the plant's vessels is tried exactly once, and nothing else is.
   claim has_every_order(plant, result.trials)
-  claim every trial in result.trials {
-    identical(trial.outcome, verdict.try_order(plant, trial.order))
-  }
+  claim every trial in result.trials { identical(trial, judge(plant, trial.order, goal)) }
 
   claim counts_all(result) and result.trials.size > 0
 
   // An order is rejected for its rises if they use up the difference, and only then.
   claim every trial in result.trials {
-    is_rejected_for(trial, :rises) == verdict.rises_use_up_difference(plant, trial.order)
+    is_rejected_for(trial, :rises)
+      == verdict.rises_use_up_difference(plant.fed_at(trial.rate_kg_h), trial.order)
   }
 
-  claim every entry in result.ranked { is_usable(plant, entry.order, entry.balance) }
-  claim is_by_steam(result.ranked)
+  claim every entry in result.ranked {
+    is_usable(plant.fed_at(entry.rate_kg_h), entry.order, entry.balance)
+  }
+
+  claim is_best_first(result.ranked)
+
+  // The ordinary ranking is all at the file's rate, and so goes by steam alone.
+  claim if goal == :least_steam {
+    is_by_steam(result.ranked)
+      and every trial in result.trials { trial.rate_kg_h == plant.feed.rate_kg_h }
+  }
 
   // The ranking is as long as it may be, and has usable orders, each once and with its own balance.
   claim result.ranked.size == min(result.usable_count, limit)
   claim is_from_trials(result.ranked, result.trials)
 
-  // A usable order that's left out uses no less steam than any that's shown.
+  // A usable order that's left out is no better than any that's shown.
   claim leaves_out_no_better(result.ranked, result.trials)
 
   // The rejected orders that are listed are the first that were tried, each with its own reason.
   claim lists_first_rejected(result, limit)
 
-  var found = Comparison {}
+  var found = Comparison { goal }
   var order = Order.forward(plant.vessels.size)
   loop {
-    invariant order.vessels.size == plant.vessels.size
+    invariant found.goal == goal and order.vessels.size == plant.vessels.size
     invariant every other: Order {
       if other.vessels.size == plant.vessels.size {
         times_tried(found.trials, other)
@@ -64,29 +89,50 @@ pub fn compare(plant: Plant, limit: Int) -> Comparison {
     }
 
     invariant every trial in found.trials { trial.order.vessels.size == plant.vessels.size }
+    invariant every trial in found.trials { identical(trial, judge(plant, trial.order, goal)) }
     invariant every trial in found.trials {
-      identical(trial.outcome, verdict.try_order(plant, trial.order))
-    }
-
-    invariant every trial in found.trials {
-      is_rejected_for(trial, :rises) == verdict.rises_use_up_difference(plant, trial.order)
+      is_rejected_for(trial, :rises)
+        == verdict.rises_use_up_difference(plant.fed_at(trial.rate_kg_h), trial.order)
     }
 
     invariant counts_all(found)
-    invariant every entry in found.ranked { is_usable(plant, entry.order, entry.balance) }
+    invariant every entry in found.ranked {
+      is_usable(plant.fed_at(entry.rate_kg_h), entry.order, entry.balance)
+    }
+
     invariant min(found.usable_count, limit) <= found.ranked.size <= found.usable_count
     invariant is_from_trials(found.ranked, found.trials)
     invariant has_contenders(found.ranked, found.trials, limit)
     invariant lists_first_rejected(found, limit)
 
     prove times_tried(found.trials, order) == 0
-    found.record(order, verdict.try_order(plant, order), limit)
+    found.record(judge(plant, order, goal), limit)
     if not order.advance() { break }
   }
 
   keep_best(edit found.ranked, limit)
   proof contenders_are_best(found.ranked, found.trials, limit)
   found
+}
+
+// Tries an order at the file's rate, or else at its most feed. If it has no most feed, its reason
+// is the one at the starting rate.
+pub fn judge(plant: Plant, order: Order, goal: Goal) -> Trial {
+  require order.vessels.size == plant.vessels.size > 0
+  require if goal == :most_feed { plant.feed.rate_kg_h <= rates.max_start }
+
+  if goal == :least_steam {
+    return Trial {
+      order,
+      rate_kg_h: plant.feed.rate_kg_h,
+      outcome: verdict.try_order(plant, order),
+    }
+  }
+
+  most = capacity.most_feed(plant, order)
+  rate_kg_h = most?.rate_kg_h else rates.in_kg_h(plant, rates.starting(plant))
+  outcome = verdict.try_order(plant.fed_at(rate_kg_h), order)
+  Trial { order, rate_kg_h, outcome, limited_by: most?.limited_by }
 }
 
 pub spec fn has_every_order(plant: Plant, trials: [Trial]) -> Bool {
@@ -122,8 +168,23 @@ spec fn is_by_steam(ranked: [Ranked]) -> Bool {
   }
 }
 
+// The order takes more feed than this, or just as much on no more steam.
+spec fn is_as_good(entry: Ranked, rate_kg_h: F64, steam: F64) -> Bool {
+  entry.rate_kg_h > rate_kg_h or (entry.rate_kg_h == rate_kg_h and entry.balance.steam <= steam)
+}
+
+spec fn is_best_first(ranked: [Ranked]) -> Bool {
+  every lower in 0..ranked.size {
+    every upper in 0..lower {
+      is_as_good(ranked[upper], ranked[lower].rate_kg_h, ranked[lower].balance.steam)
+    }
+  }
+}
+
 spec fn is_entry_for(entry: Ranked, trial: Trial) -> Bool {
   entry.order == trial.order
+    and identical(entry.rate_kg_h, trial.rate_kg_h)
+    and identical(entry.limited_by, trial.limited_by)
     and trial.outcome is :usable(balance)
     and identical(entry.balance, balance)
 }
@@ -138,7 +199,7 @@ pub spec fn leaves_out_no_better(ranked: [Ranked], trials: [Trial]) -> Bool {
   every trial in trials {
     if trial.outcome is :usable(balance) {
       ranked.any(entry => is_entry_for(entry, trial))
-        or ranked.all(entry => entry.balance.steam <= balance.steam)
+        or ranked.all(entry => is_as_good(entry, trial.rate_kg_h, balance.steam))
     }
   }
 }
@@ -152,15 +213,16 @@ pub spec fn lists_first_rejected(found: Comparison, limit: Int) -> Bool {
   }
 }
 
-fn Comparison.record(edit self, order: Order, take outcome: Verdict, limit: Int) {
+fn Comparison.record(edit self, take trial: Trial, limit: Int) {
   require limit > 0
   proved require every entry in @ranked { entry.balance.steam > 0.0 }
-  proved require if outcome is :usable(balance) { balance.steam > 0.0 }
+  proved require if trial.outcome is :usable(balance) { balance.steam > 0.0 }
 
-  claim identical(@trials, old @trials + [Trial { order, outcome: old outcome }])
+  claim identical(@trials, old @trials + [old trial])
   claim if counts_all(old self) { counts_all(self) }
   claim if lists_first_rejected(old self, limit) { lists_first_rejected(self, limit) }
-  claim if is_from_trials(old @ranked, old @trials) and times_tried(old @trials, order) == 0 {
+  claim if is_from_trials(old @ranked, old @trials)
+      and times_tried(old @trials, old trial.order) == 0 {
     is_from_trials(@ranked, @trials)
   }
 
@@ -168,11 +230,12 @@ fn Comparison.record(edit self, order: Order, take outcome: Verdict, limit: Int)
     has_contenders(@ranked, @trials, limit)
   }
 
-  @trials = proof_only(@trials + [Trial { order, outcome }])
+  @trials = proof_only(@trials + [trial])
+  Trial { order, rate_kg_h, outcome, limited_by } = take trial
   match take outcome {
     :usable(balance) => {
       @usable_count += 1
-      @ranked.push(Ranked { order, balance })
+      @ranked.push(Ranked { order, rate_kg_h, balance, limited_by })
       if @ranked.size / 2 >= limit { keep_best(edit @ranked, limit) }
     }
     :rejected(reason) => {
@@ -182,39 +245,46 @@ fn Comparison.record(edit self, order: Order, take outcome: Verdict, limit: Int)
   }
 }
 
-// The sort is stable, so orders that tie stay as they were tried.
+// More feed is better, and then less steam. The sort is stable, so orders that tie stay as they
+// were tried.
 fn keep_best(edit ranked: List<Ranked>, limit: Int) {
   require limit > 0
   proved require every entry in ranked { entry.balance.steam > 0.0 }  // So none is a NaN.
 
-  claim is_by_steam(ranked)
+  claim is_best_first(ranked)
   claim ranked.size == min(old ranked.size, limit)
   claim if (old ranked).all_distinct(entry => entry.order) {
     ranked.all_distinct(entry => entry.order)
   }
 
-  claim every steam: F64 {
-    if is_outranked(steam, old ranked, limit) { is_outranked(steam, ranked, limit) }
+  claim every rate: F64 {
+    every steam: F64 {
+      if is_outranked(rate, steam, old ranked, limit) { is_outranked(rate, steam, ranked, limit) }
+    }
   }
 
   claim every earlier in old ranked {
     ranked.any(entry => identical(entry, earlier))
-      or is_outranked(earlier.balance.steam, ranked, limit)
+      or is_outranked(earlier.rate_kg_h, earlier.balance.steam, ranked, limit)
   }
 
   claim every entry in ranked {
     any earlier in old ranked { identical(entry, earlier) }
   }
 
-  ranked.sort_by(entry => entry.balance.steam)
-  prove every steam: F64 {
-    if is_outranked(steam, old ranked, limit) { is_outranked(steam, ranked[..limit], limit) }
+  ranked.sort_by(entry => (-entry.rate_kg_h, entry.balance.steam))
+  prove every rate: F64 {
+    every steam: F64 {
+      if is_outranked(rate, steam, old ranked, limit) {
+        is_outranked(rate, steam, ranked[..limit], limit)
+      }
+    }
   } by {
-    best_come_first(ranked, steam, limit)
+    best_come_first(ranked, rate, steam, limit)
   }
 
   prove every at in limit..ranked.size {
-    is_outranked(ranked[at].balance.steam, ranked[..limit], limit)
+    is_outranked(ranked[at].rate_kg_h, ranked[at].balance.steam, ranked[..limit], limit)
   }
 
   ranked.truncate(limit)

@@ -1,25 +1,26 @@
 // Why dropping orders along the way never loses one of the best.
 part of comparison
 
-// At least `limit` of these orders use no more steam than this.
-spec fn is_outranked(steam: F64, ranked: [Ranked], limit: Int) -> Bool {
-  ranked.count(entry => entry.balance.steam <= steam) >= limit
+// At least `limit` of these orders are as good as one with this feed and steam.
+spec fn is_outranked(rate: F64, steam: F64, ranked: [Ranked], limit: Int) -> Bool {
+  ranked.count(entry => is_as_good(entry, rate, steam)) >= limit
 }
 
 // Every usable order so far is still in the list, unless it's outranked.
 spec fn has_contenders(ranked: [Ranked], trials: [Trial], limit: Int) -> Bool {
   every trial in trials {
     if trial.outcome is :usable(balance) {
-      ranked.any(entry => is_entry_for(entry, trial)) or is_outranked(balance.steam, ranked, limit)
+      ranked.any(entry => is_entry_for(entry, trial))
+        or is_outranked(trial.rate_kg_h, balance.steam, ranked, limit)
     }
   }
 }
 
-proof fn best_come_first(ranked: [Ranked], steam: F64, limit: Int) {
-  require limit > 0, is_by_steam(ranked), every entry in ranked { not entry.balance.steam.is_nan() }
+proof fn best_come_first(ranked: [Ranked], rate: F64, steam: F64, limit: Int) {
+  require limit > 0, is_best_first(ranked)
 
-  claim if is_outranked(steam, ranked, limit) {
-    limit <= ranked.size and is_outranked(steam, ranked[..limit], limit)
+  claim if is_outranked(rate, steam, ranked, limit) {
+    limit <= ranked.size and is_outranked(rate, steam, ranked[..limit], limit)
   }
 }
 

@@ -130,7 +130,7 @@ pub fn judge(plant: Plant, order: Order, goal: Goal) -> Trial {
   }
 
   most = capacity.most_feed(plant, order)
-  rate_kg_h = most?.rate_kg_h else rates.in_kg_h(plant, rates.starting(plant))
+  rate_kg_h = most?.rate_kg_h else rates.starting_kg_h(plant)
   outcome = verdict.try_order(plant.fed_at(rate_kg_h), order)
   Trial { order, rate_kg_h, outcome, limited_by: most?.limited_by }
 }

@@ -27,6 +27,8 @@ pub fn starting(plant: Plant) -> Steps {
   steps
 }
 
+pub fn starting_kg_h(plant: Plant) -> Positive { in_kg_h(plant, starting(plant)) }
+
 // The starting rate, and that rate halved or doubled up to ten times, from slowest to fastest.
 pub fn trials(start: Steps) -> List<Steps> {
   var rates: List<Steps> = [start]

@@ -2,10 +2,11 @@
 part proofs/report
 
 import unicode { Align }
-import ./comparison { Comparison, Ranked, Rejected }
+import ./comparison { Comparison, Goal, Ranked, Rejected }
 import ./orders { Order }
 import ./plant as plants { Plant }
 import ./pumps { Pump }
+import ./rates
 import ./verdict { Cause, Rejection }
 
 pub const rises_announcement = "Boiling point rises use up the available temperature difference of "
@@ -16,21 +17,25 @@ pub fn write(plant: Plant, found: Comparison, is_brief: Bool = false) -> Text {
   claim result.contains(summary(plant, found))
   claim if not found.ranked.is_empty() { result.contains(ranking(plant, found)) }
   claim every at, entry in found.ranked {
-    is_brief or result.contains(balance_sheet(plant, at + 1, entry))
+    is_brief or result.contains(balance_sheet(plant, found.goal, at + 1, entry))
   }
 
   // Pumps are only named for the ranking, and for the sheets of ranked orders.
   claim never uses pump_place except [ranking, balance_sheet]
-  claim before balance_sheet(_, rank, entry) {
+  claim before balance_sheet(_, _, rank, entry) {
     found.ranked.get(rank - 1) is some(ranked) and identical(entry, ranked)
   }
 
   // If the rises use up the difference in every order, the report says so.
   claim if is_all_rises(found) { result.contains(rises_announcement) }
 
-  // The rejected orders are printed. With none ranked, no flow is.
+  // The rejected orders are printed. With none ranked, no flow is, but for a search's starting
+  // rate.
   claim if not found.rejected.is_empty() { result.contains(rejections(plant, found)) }
-  claim if found.ranked.is_empty() { rate never called }
+  claim before rate(_, amount) {
+    not found.ranked.is_empty()
+      or (found.goal == :most_feed and identical(amount, rates.starting_kg_h(plant)))
+  }
 
   var sections: List<Text> = [summary(plant, found)]
   if not found.ranked.is_empty() { sections.push(ranking(plant, found)) }
@@ -40,10 +45,11 @@ pub fn write(plant: Plant, found: Comparison, is_brief: Bool = false) -> Text {
     for at, entry in found.ranked {
       invariant sections.size == first_sheet + at
       invariant every done in 0..at {
-        sections[first_sheet + done] == balance_sheet(plant, done + 1, found.ranked[done])
+        sections[first_sheet + done]
+          == balance_sheet(plant, found.goal, done + 1, found.ranked[done])
       }
 
-      sections.push(balance_sheet(plant, at + 1, entry))
+      sections.push(balance_sheet(plant, found.goal, at + 1, entry))
     }
   }
 
@@ -84,6 +90,7 @@ fn summary(plant: Plant, found: Comparison) -> Text {
   tried = found.usable_count + found.rejected_count()
   var text = "Vapor chain: steam → {chain} → condenser\n"
   text.add("Tried {tried.with_noun("order", "orders")}: {found.usable_count.with_commas()} usable")
+  if found.goal == :most_feed { text.add(" at some feed rate") }
   for cause in Cause.all {
     if found.rejection_counts.get(cause) is some(count) {
       text.add(", {count.with_commas()} {describe(cause)}")
@@ -111,41 +118,87 @@ table describe(cause: Cause) -> Str {
 }
 
 fn ranking(plant: Plant, found: Comparison) -> Text {
-  // Each ranked order has a row, in turn, with its own steam and pumps.
+  // Each ranked order has a row, in turn, with its own steam and pumps, and any most feed and
+  // limit.
   claim any unicode.format_table(rows, _) returned table_text {
     result.contains(table_text)
       and rows.size == 2 + found.ranked.size
       and every at, entry in found.ranked {
-        rows[2 + at].size == 7
-          and rows[2 + at][1] == route(plant, entry.order.vessels)
-          and rows[2 + at][2] == rate(plant, entry.balance.steam)
-          and rows[2 + at][6]
+        row = rows[2 + at]
+        row.size == (if found.goal == :most_feed { 10 } else { 7 })
+          and row[1] == route(plant, entry.order.vessels)
+          and row[row.size - 1]
             == pump_list(plant, pumps.extra_pumps(entry.order, entry.balance.stages))
+          and match found.goal {
+            :least_steam => row[2] == rate(plant, entry.balance.steam)
+            :most_feed => row[2] == rate(plant, entry.rate_kg_h)
+              and row[4] == rate(plant, entry.balance.steam)
+              and row[8] == name_limit(plant, entry.limited_by)
+          }
       }
   }
 
-  var rows: List<List<Text>> = [
-    ["Rank", "Sauce order", "Steam", "Steam at", "Economy", "Hottest sauce", "Extra pumps"],
-    ["", "", "kg/h", "°C", "kg/kg", "°C"],
-  ]
+  var rows = headings(found.goal)
+  for at, entry in found.ranked { rows.push(ranking_row(plant, found.goal, at + 1, entry)) }
 
-  for at, entry in found.ranked {
-    balance = entry.balance
-    rows.push([
-      "{at + 1}",
-      route(plant, entry.order.vessels),
-      rate(plant, balance.steam),
-      balance.steam_temperature.to_fixed(1),
-      (plant.water_to_remove() / balance.steam).to_fixed(2),
-      hottest_sauce(plant, entry).to_fixed(1),
-      pump_list(plant, pumps.extra_pumps(entry.order, balance.stages)),
-    ])
+  (title, figure_count) = match found.goal {
+    :least_steam => ("Ranked by steam use", 4)
+    :most_feed => ("Ranked by most feed", 6)
   }
 
-  alignments: List<Align> = [:right, :left, :right, :right, :right, :right]
-  "Ranked by steam use\n"
+  alignments = [Align.right, Align.left] + List.filled(figure_count, Align.right)
+  "{title}\n"
     + unicode.format_table(rows, alignments)
     + left_out(found.usable_count - found.ranked.size)
+}
+
+fn headings(goal: Goal) -> List<List<Text>> {
+  match goal {
+    :least_steam => [
+      ["Rank", "Sauce order", "Steam", "Steam at", "Economy", "Hottest sauce", "Extra pumps"],
+      ["", "", "kg/h", "°C", "kg/kg", "°C"],
+    ]
+    :most_feed => [
+      [
+        "Rank", "Sauce order", "Most feed", "Product", "Steam", "Steam at", "Economy",
+        "Hottest sauce", "Limited by", "Extra pumps",
+      ],
+      ["", "", "kg/h", "kg/h", "kg/h", "°C", "kg/kg", "°C"],
+    ]
+  }
+}
+
+// The figures are at the order's own feed rate, but the file's rate sets their decimal places.
+fn ranking_row(plant: Plant, goal: Goal, rank: Int, entry: Ranked) -> List<Text> {
+  fed = plant.fed_at(entry.rate_kg_h)
+  balance = entry.balance
+  var row: List<Text> = ["{rank}", route(plant, entry.order.vessels)]
+  if goal == :most_feed {
+    row.push(rate(plant, entry.rate_kg_h))
+    row.push(rate(plant, fed.product()))
+  }
+
+  row.push(rate(plant, balance.steam))
+  row.push(balance.steam_temperature.to_fixed(1))
+  row.push((fed.water_to_remove() / balance.steam).to_fixed(2))
+  row.push(hottest_sauce(plant, entry).to_fixed(1))
+  if goal == :most_feed { row.push(name_limit(plant, entry.limited_by)) }
+  row.push(pump_list(plant, pumps.extra_pumps(entry.order, balance.stages)))
+  row
+}
+
+fn name_limit(plant: Plant, limited_by: Rejection?) -> Text {
+  reason = limited_by else return "end of search"
+  match reason {
+    :steam_too_cool(_) => "steam supply"
+    :scorches(vessel, _) => "scorching in {plant.vessels[vessel].name}"
+    :hotter_steam_scorches => "steam and scorching"
+    :does_not_boil(vessel) => "{plant.vessels[vessel].name} off the boil"
+    :flashes_past_target => "flashing"
+    :rises_use_up_difference(_) => "rises"
+    :unsolved => "no balance"
+    :feed_scorches => panic("a feed that scorches doesn't run at any rate")
+  }
 }
 
 fn pump_list(plant: Plant, needed: [Pump]) -> Text {
@@ -178,7 +231,15 @@ fn rejections(plant: Plant, found: Comparison) -> Text {
     rows.push([route(plant, entry.order.vessels), explain(plant, entry.reason)])
   }
 
-  "Rejected\n" + unicode.format_table(rows, []) + left_out(found.rejected_count() - rows.size)
+  title: Text = match found.goal {
+    :least_steam => "Rejected"
+    :most_feed => {
+      start = rate(plant, rates.starting_kg_h(plant))
+      "Rejected at every rate tried, with the reasons at {start} kg/h"
+    }
+  }
+
+  "{title}\n" + unicode.format_table(rows, []) + left_out(found.rejected_count() - rows.size)
 }
 
 fn explain(plant: Plant, reason: Rejection) -> Text {
@@ -209,7 +270,7 @@ fn explain(plant: Plant, reason: Rejection) -> Text {
 }
 
 // Shows each vessel in the order that the sauce visits them, and then the pumps.
-fn balance_sheet(plant: Plant, rank: Int, entry: Ranked) -> Text {
+fn balance_sheet(plant: Plant, goal: Goal, rank: Int, entry: Ranked) -> Text {
   // It ends with a line for each pump that's needed, and names no other.
   claim result.ends_with(pump_lines(plant, entry))
   claim never uses pump_place except [pump_lines]
@@ -237,6 +298,7 @@ fn balance_sheet(plant: Plant, rank: Int, entry: Ranked) -> Text {
   }
 
   var text = "Rank {rank}: {route(plant, entry.order.vessels)}, "
+  if goal == :most_feed { text.add("fed {rate(plant, entry.rate_kg_h)} kg/h, ") }
   text.add("with {rate(plant, entry.balance.steam)} kg/h of steam\n")
   text.add(unicode.format_table(rows, [Align.left] + List.filled(rows[0].size - 1, Align.right)))
   text + pump_lines(plant, entry)

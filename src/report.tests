@@ -1,4 +1,5 @@
 // Reads back the reports of random plants, and checks every figure that's printed.
+import json
 import random
 import ./balance as balances { Balance }
 import ./samples {
@@ -142,6 +143,80 @@ fn plain_entry(
   ]
 
   (row, sheet)
+}
+
+// The ordinary report on a plant, after a printed rate has been typed into its file.
+fn report_at(take plant: Plant, rate_kg_h: Str) -> Text {
+  plant.feed.rate_kg_h = json.decode<F64>(rate_kg_h)
+  write(plant, comparison.compare(plant, 24))
+}
+
+// Words that the ordinary report's reason has to have, for each kind of limit in these plants.
+fn reason_for(limit: Str) -> Text {
+  if limit.strip_prefix("scorching in ") is some(vessel) { return " in {vessel}, and scorches" }
+  if limit.strip_suffix(" off the boil") is some(vessel) { return "to the boil in {vessel}" }
+  match limit {
+    "steam supply" => "it needs steam a"
+    "steam and scorching" => "which would scorch the sauce"
+    "flashing" => "boils off too much"
+    else => panic("none of these plants is limited by {limit}")
+  }
+}
+
+test "a printed most feed runs with the same figures, and one step faster meets its limit" {
+  var sheet_count = 0, kinds_seen = Set<Text>()
+  for seed in 1..300 {
+    plant = plant_for(seed)
+    if plant.vessels.size > 4 { continue }  // Only 24 orders are listed.
+
+    is_bench_sized = plant.feed.rate_kg_h < 100.0
+    report = write(plant, comparison.compare(plant, 24, :most_feed))
+    for rank in 1..=report.count("kg/h of steam") {
+      [_, order, most, product, steam, steam_at, economy, hottest, limit, pump_places] =
+        section(report, "Ranked by most feed")[2 + rank] else panic("a row has ten cells")
+      sheet = section(report, "Rank {rank}: ")
+      expect sheet[0][0] == "Rank {rank}: {order}, fed {most} kg/h, with {steam} kg/h of steam"
+      expect read_figure(product).meets(read_line(sheet[2 + plant.vessels.size]).outflow)
+
+      rate_kg_h = json.decode<F64>(most)
+      audit_sheet(plant.fed_at(rate_kg_h), sheet)
+      sheet_count += 1
+
+      ordinary = report_at(plant, most)
+      row = section(ordinary, "Ranked by steam use").first_where(cells => cells.get(1) == order)
+        else panic("{order} isn't usable at {most}")
+      expect row[3..] == [steam_at, economy, hottest, pump_places]
+      expect read_figure(row[2]).meets(read_figure(steam))
+      if is_bench_sized == (rate_kg_h < 100.0) {  // Otherwise they have different places.
+        expect row[2] == steam and section(ordinary, "Rank {row[0]}: ")[1..] == sheet[1..]
+      }
+
+      kinds_seen.add(limit.trim_chars(ascii_set("V1234")))
+      if limit == "end of search" { continue }
+
+      faster = (rate_kg_h + if is_bench_sized { 0.01 } else { 1.0 }).to_fixed(2)
+      reason = section(report_at(plant, faster), "Rejected").first_where(cells => cells[0] == order)
+        else panic("{order} is usable at {faster}")
+      expect reason[1].contains(reason_for(limit))
+      expect reason[1].contains("would scorch") == (limit == "steam and scorching")
+    }
+  }
+
+  expect sheet_count > 1000 and kinds_seen.size >= 4
+}
+
+test "each limit has its short name" {
+  (reason, name) = each(
+    (Rejection.steam_too_cool(none), "steam supply"),
+    (Rejection.scorches(2, none), "scorching in C"),
+    (Rejection.hotter_steam_scorches, "steam and scorching"),
+    (Rejection.does_not_boil(1), "B off the boil"),
+    (Rejection.flashes_past_target, "flashing"),
+    (Rejection.rises_use_up_difference(80.0), "rises"),
+    (Rejection.unsolved, "no balance"),
+  )
+
+  expect name_limit(kicap(), reason) == name
 }
 
 // The summary's words for each kind of rejection, in the order that it lists them.

@@ -1,6 +1,6 @@
 // The feed rates that the search for an order's most feed may try. They're counted in whole steps,
 // so that each is exactly the number that a plant file gives if its printed figure is typed in.
-import ./plant as plants { Plant, Positive }
+import ./plant as plants { InvalidPlant, Plant, Positive }
 
 // The fastest feed that a search may start from, in kg/h.
 pub const max_start = 10_000_000.0
@@ -8,6 +8,14 @@ pub const max_start = 10_000_000.0
 pub type Steps = Int where it >= 1
 
 const doublings = 10
+
+pub fn check_start(plant: Plant) {
+  claim succeeds == (plant.feed.rate_kg_h <= 10_000_000.0)
+
+  if plant.feed.rate_kg_h > max_start {
+    fail InvalidPlant { message: `"feed.rate_kg_h": must be at most 10,000,000 with --capacity` }
+  }
+}
 
 fn steps_per_kg_h(plant: Plant) -> F64 {
   if plant.is_bench_sized() { 100.0 } else { 1.0 }

@@ -54,3 +54,20 @@ kill "$run"
 wait "$run" 2> /dev/null || true
 echo "$warning" | grep -qF 'trying every order of 10 vessels'
 test ! -s out
+
+# With --capacity, the warning comes from eight vessels on.
+plant 150 7 | "$PROGRAM" - --capacity > out 2> errors
+test ! -s errors
+"$PROGRAM" hot.json --capacity --brief --top 50000 > out 2> errors
+grep -qF 'trying every order of 8 vessels' errors
+grep -qF 'Tried 40,320 orders: 40,320 usable at some feed rate.' out
+grep -E '^ *[0-9]+  V' out > ranking
+test "$(wc -l < ranking)" -eq 40320
+awk '{ print $17, $19 }' ranking | LC_ALL=C sort -c -s -k1,1nr -k2,2n
+
+# The ordinary report has an order to offer at the highest most feed, and none one step faster.
+most=$(awk 'NR == 1 { print $17 + 0 }' ranking)
+sed "s/10000/$most/" hot.json | "$PROGRAM" - > out
+code=0
+sed "s/10000/$((most + 1))/" hot.json | "$PROGRAM" - > out || code=$?
+test "$code" -eq 1

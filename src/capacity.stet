@@ -11,16 +11,65 @@ pub data MostFeed { rate_kg_h: Positive, limited_by: Rejection? }
 pub fn most_feed(plant: Plant, order: Order) -> MostFeed? {
   require order.vessels.size == plant.vessels.size > 0, plant.feed.rate_kg_h <= rates.max_start
 
+  // An order has a most feed just if it runs at some trial rate. It's no less than any of those.
+  spec tried = rates.trials(rates.starting(plant))
+  claim if result is not none {
+    any steps in tried { try_at(plant, order, steps) is :usable(_) }
+  }
+
+  claim every steps in tried {
+    if try_at(plant, order, steps) is :usable(_) {
+      result is some(most) and most.rate_kg_h >= rates.in_kg_h(plant, steps)
+    }
+  }
+
+  // It runs there.
+  claim if result is some(most) {
+    verdict.try_order(plant.fed_at(most.rate_kg_h), order) is :usable(_)
+  }
+
+  // One step faster it's rejected for the reason given, unless this is the highest trial rate.
+  claim if result is some(most) {
+    if most.limited_by is some(reason) {
+      any steps: Steps {
+        steps < tried[20]
+          and most.rate_kg_h == rates.in_kg_h(plant, steps)
+          and identical(try_at(plant, order, steps + 1), :rejected(reason))
+      }
+    } else {
+      most.rate_kg_h == rates.in_kg_h(plant, tried[20])
+    }
+  }
+
   // A slower feed doesn't always run, so this works down from the fastest.
   trials = rates.trials(rates.starting(plant))
   fastest = try trials.find_last_where(steps => try_at(plant, order, steps) is :usable(_))
+  prove every steps in trials {
+    if try_at(plant, order, steps) is :usable(_) { steps <= trials[fastest] }
+  }
+
   var running = trials[fastest]
+  prove every steps in trials {
+    if steps <= running { rates.in_kg_h(plant, steps) <= rates.in_kg_h(plant, running) }
+  } by {
+    rates.more_steps_are_no_slower(plant, steps, running)
+  }
+
   var failing = trials.get(fastest + 1)
     else return MostFeed { rate_kg_h: rates.in_kg_h(plant, running), limited_by: none }
 
   while failing - running > 1 {
+    invariant trials[fastest] <= running < failing <= trials[fastest + 1]
+    invariant verdict.try_order(plant.fed_at(rates.in_kg_h(plant, running)), order) is :usable(_)
+
     middle = running + (failing - running) / 2
     if try_at(plant, order, middle) is :usable(_) { running = middle } else { failing = middle }
+  }
+
+  prove every steps in trials {
+    if steps <= running { rates.in_kg_h(plant, steps) <= rates.in_kg_h(plant, running) }
+  } by {
+    rates.more_steps_are_no_slower(plant, steps, running)
   }
 
   :rejected(reason) =
@@ -31,6 +80,8 @@ pub fn most_feed(plant: Plant, order: Order) -> MostFeed? {
 // What the ordinary report would say of the order, with only the feed rate changed.
 fn try_at(plant: Plant, order: Order, steps: Steps) -> Verdict {
   require order.vessels.size == plant.vessels.size > 0
+
+  claim identical(result, verdict.try_order(plant.fed_at(rates.in_kg_h(plant, steps)), order))
 
   verdict.try_order(plant.fed_at(rates.in_kg_h(plant, steps)), order)
 }

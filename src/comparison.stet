@@ -95,6 +95,14 @@ pub fn compare(plant: Plant, limit: Int, goal: Goal = :least_steam) -> Compariso
         == verdict.rises_use_up_difference(plant.fed_at(trial.rate_kg_h), trial.order)
     }
 
+    invariant if goal == :least_steam {
+      every trial in found.trials { trial.rate_kg_h == plant.feed.rate_kg_h }
+    }
+
+    invariant if goal == :least_steam {
+      every entry in found.ranked { entry.rate_kg_h == plant.feed.rate_kg_h }
+    }
+
     invariant counts_all(found)
     invariant every entry in found.ranked {
       is_usable(plant.fed_at(entry.rate_kg_h), entry.order, entry.balance)
@@ -120,6 +128,27 @@ pub fn compare(plant: Plant, limit: Int, goal: Goal = :least_steam) -> Compariso
 pub fn judge(plant: Plant, order: Order, goal: Goal) -> Trial {
   require order.vessels.size == plant.vessels.size > 0
   require if goal == :most_feed { plant.feed.rate_kg_h <= rates.max_start }
+
+  claim result.order == order
+  claim identical(result.outcome, verdict.try_order(plant.fed_at(result.rate_kg_h), order))
+  claim if result.outcome is :usable(balance) {
+    is_usable(plant.fed_at(result.rate_kg_h), order, balance)
+  }
+
+  claim if goal == :least_steam {
+    result.rate_kg_h == plant.feed.rate_kg_h
+      and identical(result.outcome, verdict.try_order(plant, order))
+  }
+
+  claim if goal == :most_feed {
+    if capacity.most_feed(plant, order) is some(most) {
+      result.outcome is :usable(_)
+        and result.rate_kg_h == most.rate_kg_h
+        and identical(result.limited_by, most.limited_by)
+    } else {
+      result.outcome is :rejected(_) and result.rate_kg_h == rates.starting_kg_h(plant)
+    }
+  }
 
   if goal == :least_steam {
     return Trial {
@@ -219,6 +248,11 @@ fn Comparison.record(edit self, take trial: Trial, limit: Int) {
   proved require if trial.outcome is :usable(balance) { balance.steam > 0.0 }
 
   claim identical(@trials, old @trials + [old trial])
+  claim @goal == old @goal
+  claim every entry in @ranked {
+    (old @ranked).any(earlier => identical(entry, earlier)) or is_entry_for(entry, old trial)
+  }
+
   claim if counts_all(old self) { counts_all(self) }
   claim if lists_first_rejected(old self, limit) { lists_first_rejected(self, limit) }
   claim if is_from_trials(old @ranked, old @trials)

@@ -24,9 +24,16 @@ fn steps_per_kg_h(plant: Plant) -> F64 {
 // Dividing by 100 gives the float that's nearest to the decimal, and multiplying by 0.01 doesn't.
 pub fn in_kg_h(plant: Plant, steps: Steps) -> Positive { F64(steps) / steps_per_kg_h(plant) }
 
+pub proof fn more_steps_are_no_slower(plant: Plant, fewer: Steps, more: Steps) {
+  claim if fewer <= more { in_kg_h(plant, fewer) <= in_kg_h(plant, more) }
+}
+
 // The file's rate, rounded up to a step.
 pub fn starting(plant: Plant) -> Steps {
   require plant.feed.rate_kg_h <= max_start
+
+  claim in_kg_h(plant, result) >= plant.feed.rate_kg_h
+  claim result == 1 or in_kg_h(plant, result - 1) < plant.feed.rate_kg_h
 
   // `ceil` would take 1.1 kg/h to 111 steps, since 1.1 * 100.0 is a little over 110.
   below = (plant.feed.rate_kg_h * steps_per_kg_h(plant)).to_int() else panic("the rate is limited")
@@ -39,6 +46,13 @@ pub fn starting_kg_h(plant: Plant) -> Positive { in_kg_h(plant, starting(plant))
 
 // The starting rate, and that rate halved or doubled up to ten times, from slowest to fastest.
 pub fn trials(start: Steps) -> List<Steps> {
+  claim result.size == 21 and result[10] == start
+  claim every at in 0..10 { result[at] == result[at + 1].ceil_div(2) }
+  claim every at in 10..20 { result[at + 1] == 2 * result[at] }
+  claim every faster in 0..21 {
+    every slower in 0..faster { result[slower] <= result[faster] }
+  }
+
   var rates: List<Steps> = [start]
   for _ in 0..doublings {
     rates.insert(0, rates[0].ceil_div(2))

@@ -118,23 +118,12 @@ table describe(cause: Cause) -> Str {
 }
 
 fn ranking(plant: Plant, found: Comparison) -> Text {
-  // Each ranked order has a row, in turn, with its own steam and pumps, and any most feed and
-  // limit.
+  // Each ranked order has a row, in turn.
   claim any unicode.format_table(rows, _) returned table_text {
     result.contains(table_text)
       and rows.size == 2 + found.ranked.size
       and every at, entry in found.ranked {
-        row = rows[2 + at]
-        row.size == (if found.goal == :most_feed { 10 } else { 7 })
-          and row[1] == route(plant, entry.order.vessels)
-          and row[row.size - 1]
-            == pump_list(plant, pumps.extra_pumps(entry.order, entry.balance.stages))
-          and match found.goal {
-            :least_steam => row[2] == rate(plant, entry.balance.steam)
-            :most_feed => row[2] == rate(plant, entry.rate_kg_h)
-              and row[4] == rate(plant, entry.balance.steam)
-              and row[8] == name_limit(plant, entry.limited_by)
-          }
+        rows[2 + at] == ranking_row(plant, found.goal, at + 1, entry)
       }
   }
 
@@ -170,6 +159,16 @@ fn headings(goal: Goal) -> List<List<Text>> {
 
 // The figures are at the order's own feed rate, but the file's rate sets their decimal places.
 fn ranking_row(plant: Plant, goal: Goal, rank: Int, entry: Ranked) -> List<Text> {
+  // It has the order's own steam and pumps, and any most feed and limit.
+  claim result.size == if goal == :most_feed { 10 } else { 7 }
+  claim result[1] == route(plant, entry.order.vessels)
+  claim result[if goal == :most_feed { 4 } else { 2 }] == rate(plant, entry.balance.steam)
+  claim result[result.size - 1]
+    == pump_list(plant, pumps.extra_pumps(entry.order, entry.balance.stages))
+  claim if goal == :most_feed {
+    result[2] == rate(plant, entry.rate_kg_h) and result[8] == name_limit(plant, entry.limited_by)
+  }
+
   fed = plant.fed_at(entry.rate_kg_h)
   balance = entry.balance
   var row: List<Text> = ["{rank}", route(plant, entry.order.vessels)]

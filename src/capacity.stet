@@ -23,7 +23,7 @@ pub fn most_feed(plant: Plant, order: Order) -> MostFeed? {
     }
   }
 
-  // It runs there.
+  // The order runs at its most feed.
   claim if result is some(most) {
     verdict.try_order(plant.fed_at(most.rate_kg_h), order) is :usable(_)
   }
@@ -40,6 +40,9 @@ pub fn most_feed(plant: Plant, order: Order) -> MostFeed? {
       most.rate_kg_h == rates.in_kg_h(plant, tried[20])
     }
   }
+
+  // The report has no name for this limit, since the feed is just as hot at any rate.
+  claim result?.limited_by is not some(:feed_scorches)
 
   // A slower feed doesn't always run, so this works down from the fastest.
   trials = rates.trials(rates.starting(plant))
@@ -78,7 +81,7 @@ pub fn most_feed(plant: Plant, order: Order) -> MostFeed? {
 }
 
 // What the ordinary report would say of the order, with only the feed rate changed.
-fn try_at(plant: Plant, order: Order, steps: Steps) -> Verdict {
+pub fn try_at(plant: Plant, order: Order, steps: Steps) -> Verdict {
   require order.vessels.size == plant.vessels.size > 0
 
   claim identical(result, verdict.try_order(plant.fed_at(rates.in_kg_h(plant, steps)), order))

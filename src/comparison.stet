@@ -164,6 +164,30 @@ pub fn judge(plant: Plant, order: Order, goal: Goal) -> Trial {
   Trial { order, rate_kg_h, outcome, limited_by: most?.limited_by }
 }
 
+// With an order's most feed in the file, the ordinary comparison finds it usable, with the very
+// same balance.
+pub proof fn most_feed_can_be_used(plant: Plant, order: Order) {
+  require order.vessels.size == plant.vessels.size > 0, plant.feed.rate_kg_h <= rates.max_start
+
+  claim if judge(plant, order, :most_feed) returns most and most.outcome is :usable(balance) {
+    judge(plant.fed_at(most.rate_kg_h), order, :least_steam).outcome is :usable(same)
+      and identical(same, balance)
+  }
+}
+
+// An order that runs at the starting rate is never rejected, or given less feed than that.
+pub proof fn starting_rate_is_never_lost(plant: Plant, order: Order) {
+  require order.vessels.size == plant.vessels.size > 0, plant.feed.rate_kg_h <= rates.max_start
+
+  spec start = rates.starting(plant)
+  claim if judge(plant, order, :most_feed) returns most {
+    if capacity.try_at(plant, order, start) is :usable(_) {
+      most.outcome is :usable(_)
+        and most.rate_kg_h >= rates.in_kg_h(plant, start) >= plant.feed.rate_kg_h
+    }
+  }
+}
+
 pub spec fn has_every_order(plant: Plant, trials: [Trial]) -> Bool {
   trials.all(trial => trial.order.vessels.size == plant.vessels.size) and every order: Order {
     if order.vessels.size == plant.vessels.size { times_tried(trials, order) == 1 }

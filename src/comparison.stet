@@ -2,7 +2,7 @@
 part proofs/comparison
 
 import ./balance { Balance }
-import ./capacity
+import ./capacity { MostFeed }
 import ./orders { Order, precedes }
 import ./plant as plants { Plant, Positive }
 import ./rates
@@ -158,10 +158,13 @@ pub fn judge(plant: Plant, order: Order, goal: Goal) -> Trial {
     }
   }
 
-  most = capacity.most_feed(plant, order)
-  rate_kg_h = most?.rate_kg_h else rates.starting_kg_h(plant)
-  outcome = verdict.try_order(plant.fed_at(rate_kg_h), order)
-  Trial { order, rate_kg_h, outcome, limited_by: most?.limited_by }
+  MostFeed { rate_kg_h, limited_by } = capacity.most_feed(plant, order) else {
+    start = rates.starting(plant)
+    outcome = capacity.try_at(plant, order, start)
+    return Trial { order, rate_kg_h: rates.in_kg_h(plant, start), outcome }
+  }
+
+  Trial { order, rate_kg_h, outcome: verdict.try_order(plant.fed_at(rate_kg_h), order), limited_by }
 }
 
 // With an order's most feed in the file, the ordinary comparison finds it usable, with the very

@@ -158,7 +158,6 @@ fn reason_for(limit: Str) -> Text {
   match limit {
     "steam supply" => "it needs steam a"
     "steam and scorching" => "which would scorch the sauce"
-    "flashing" => "boils off too much"
     else => panic("none of these plants is limited by {limit}")
   }
 }

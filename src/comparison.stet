@@ -160,6 +160,7 @@ pub fn judge(plant: Plant, order: Order, goal: Goal) -> Trial {
 
   MostFeed { rate_kg_h, limited_by } = capacity.most_feed(plant, order) else {
     start = rates.starting(plant)
+    prove rates.trials(start).has(start)  // So the order doesn't run there.
     outcome = capacity.try_at(plant, order, start)
     return Trial { order, rate_kg_h: rates.in_kg_h(plant, start), outcome }
   }

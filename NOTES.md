@@ -1,7 +1,7 @@
 # Notes
 
 ## Open questions
-- Are rules 3, 8 and 11 about one feed rate at a time? I took it that they are. With `--capacity`, hotter steam can raise an order's most feed, and the figures with it, as the ticket's cases show. And "my feed" is then the rate that a reason is given for: the starting rate, or one step above the most feed.
+- What should `--margin` do with an order that doesn't run at its rate to run at? A slower feed doesn't always run: with a cold feed, a vessel can go off the boil. Rules 2 to 5 forbid figures for it, and rule 16 forbids a faster rate. So it keeps its rank, most feed and limit, but has "none" under "Run at", no other figures and no sheet. Its rate and the reason are listed below the ranking. The exit code stays 0, as the ticket says, even if that goes for every order.
 
 ## Rules that must always hold
 1. The sauce visits each working vessel exactly once in every order tried, and every such order is tried.
@@ -15,9 +15,14 @@
 9. No sauce temperature is printed from beyond either table. The feed's is my own figure, and doesn't come from them.
 10. I'm never simply sent for hotter steam when that steam would scorch the sauce or leave a vessel off the boil.
 11. The rises are never blamed for an order that runs at a thousandth of my feed.
-12. If I put an order's most feed into my file, the ordinary report calls that order usable, with the same figures. So it never scorches, and its flows add up.
+12. If I put an order's most feed into my file, the ordinary report calls that order usable, with the same figures. So it never scorches, and its flows add up. With `--margin`, the figures are those that the ordinary report gives at the rate under "Run at".
 13. One step faster it isn't usable, for the reason under "Limited by", unless that's the end of the search.
 14. An order that runs at my starting rate is never rejected by `--capacity`, or given a most feed below that rate.
+15. A margin never changes an order's most feed, what limits it, or its rank.
+16. I always get my whole margin: a rate to run at is never above the most feed less P percent, unless it's a single step.
+17. Without `--margin`, no report shows any trace of a margin: each order's figures are at the file's rate, or with `--capacity` at its most feed.
+
+Rules 3, 8 and 11 are about one feed rate at a time. So hotter steam can raise an order's most feed, and the figures with it. With `--capacity`, "my feed" is the rate that a reason is given for: the starting rate, one step above the most feed, or the rate to run at.
 
 ## Other rules
 - The condenser is held at its temperature, and the steam is throttled down from its supply to hit the target. The "available temperature difference" is the supply's temperature less the condenser's.
@@ -32,7 +37,7 @@
 - A balance whose figures don't add up, to a part in a million or a millionth of a degree, is never offered. Its order is reported as unsolved, and so is one whose steam is too large to compute.
 - The steam temperature that a rejected order needs is rounded up, and is named just when the file would be accepted with that figure as its supply.
 - A scorching sauce's temperature is rounded up too, and is left out if any vessel is hotter than either table reaches. The rise table has to reach the temperature at which water would boil in the vessel, and the heat transfer table the sauce's.
-- Orders are tried in dictionary order of the vessels' places in the file. Ties in steam use, and rejected orders, are listed that way too. With `--capacity`, a tie in most feed goes to less steam first.
+- Orders are tried in dictionary order of the vessels' places in the file. Ties in steam use, and rejected orders, are listed that way too. With `--capacity`, a tie in most feed goes to less steam first. That's the steam at the most feed, even where `--margin` prints the steam at a slower one.
 - Rates and flows have one decimal place, or three if the file's rate is under 100 kg/h, whatever an order's most feed is. The file's rate sets the step of `--capacity` too, so 99.999 kg/h starts at 100 and goes in hundredths.
 - The limit of 10,000,000 kg/h is on the file's rate, and only with `--capacity`. A most feed may be above it.
 - A plant file with an unknown field, two vessels of one name or no working vessel is refused. So is one whose steam supply isn't hotter than its condenser, or whose target isn't thicker than its feed.

@@ -7,7 +7,11 @@ pub const max_start = 10_000_000.0
 
 pub type Steps = Int where it >= 1
 
+// How far to stay below a most feed, in percent.
+pub type Margin = Int where 1 <= it <= 50, "must be from 1 to 50"
+
 const doublings = 10
+const max_trial = max_start * 2.0.powi(doublings)
 
 pub fn check_start(plant: Plant) {
   claim succeeds == (plant.feed.rate_kg_h <= 10_000_000.0)
@@ -35,10 +39,20 @@ pub fn starting(plant: Plant) -> Steps {
   claim in_kg_h(plant, result) >= plant.feed.rate_kg_h
   claim result == 1 or in_kg_h(plant, result - 1) < plant.feed.rate_kg_h
 
+  in_steps(plant, plant.feed.rate_kg_h)
+}
+
+// Rounds up, if the rate isn't on a step.
+fn in_steps(plant: Plant, rate_kg_h: Positive) -> Steps {
+  require rate_kg_h <= max_trial
+
+  claim in_kg_h(plant, result) >= rate_kg_h
+  claim result == 1 or in_kg_h(plant, result - 1) < rate_kg_h
+
   // `ceil` would take 1.1 kg/h to 111 steps, since 1.1 * 100.0 is a little over 110.
-  below = (plant.feed.rate_kg_h * steps_per_kg_h(plant)).to_int() else panic("the rate is limited")
+  below = (rate_kg_h * steps_per_kg_h(plant)).to_int() else panic("the rate is limited")
   var steps: Steps = max(below, 1)
-  while in_kg_h(plant, steps) < plant.feed.rate_kg_h { steps += 1 }
+  while in_kg_h(plant, steps) < rate_kg_h { steps += 1 }
   steps
 }
 
@@ -60,4 +74,10 @@ pub fn trials(start: Steps) -> List<Steps> {
   }
 
   rates
+}
+
+// A most feed less the margin, rounded down to a step, and at least one step. It's worked out in
+// whole steps, since floats would take 30% off 90 steps and leave a little under 63.
+pub fn less_margin(plant: Plant, most_kg_h: Positive, margin: Margin) -> Positive {
+  in_kg_h(plant, max(in_steps(plant, most_kg_h) * (100 - margin) / 100, 1))
 }

@@ -1,0 +1,21 @@
+// Works out how a ranked order runs once a safety margin is taken off its most feed. This comes
+// after the ranking, so a margin can't change that.
+import ./comparison { Ranked }
+import ./plant as plants { Plant, Positive }
+import ./rates { Margin }
+import ./verdict { Rejection }
+
+// An order at its rate to run at. A slower feed doesn't always run, so it may be rejected there.
+pub type Run = usable(Ranked) | rejected(rate_kg_h: Positive, reason: Rejection)
+
+// With no margin, the order runs just as it was ranked.
+pub fn run_of(plant: Plant, entry: Ranked, margin: Margin?) -> Run {
+  require entry.order.vessels.size == plant.vessels.size > 0
+
+  percent = margin else return :usable(entry)
+  rate_kg_h = rates.less_margin(plant, entry.rate_kg_h, percent)
+  match verdict.try_order(plant.fed_at(rate_kg_h), entry.order) {
+    :usable(balance) => :usable(Ranked { order: entry.order, rate_kg_h, balance, limited_by: none })
+    :rejected(reason) => :rejected(rate_kg_h, reason)
+  }
+}

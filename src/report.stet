@@ -3,27 +3,40 @@ part proofs/report
 
 import unicode { Align }
 import ./comparison { Comparison, Goal, Ranked, Rejected }
+import ./margins { run_of }
 import ./orders { Order }
 import ./plant as plants { Plant }
 import ./pumps { Pump }
-import ./rates
+import ./rates { Margin }
 import ./verdict { Cause, Rejection }
 
 pub const rises_announcement = "Boiling point rises use up the available temperature difference of "
 
 // A brief report leaves out the balance of each ranked order.
-pub fn write(plant: Plant, found: Comparison, is_brief: Bool = false) -> Text {
-  // It has the summary and the ranking, and each ranked order's sheet unless it's brief.
+pub fn write(
+  plant: Plant,
+  found: Comparison,
+  is_brief: Bool = false,
+  margin: Margin? = none,
+) -> Text {
+  require margin is none or found.goal == :most_feed
+
+  // It has the summary and the ranking. Unless it's brief, it has the sheet of each ranked order
+  // that runs with the margin, as they all do with none.
   claim result.contains(summary(plant, found))
-  claim if not found.ranked.is_empty() { result.contains(ranking(plant, found)) }
+  claim if not found.ranked.is_empty() { result.contains(ranking(plant, found, margin)) }
   claim every at, entry in found.ranked {
-    is_brief or result.contains(balance_sheet(plant, found.goal, at + 1, entry))
+    if not is_brief and run_of(plant, entry, margin) is :usable(run) {
+      result.contains(balance_sheet(plant, found.goal, at + 1, run))
+    }
   }
 
   // Pumps are only named for the ranking, and for the sheets of ranked orders.
   claim never uses pump_place except [ranking, balance_sheet]
   claim before balance_sheet(_, _, rank, entry) {
-    found.ranked.get(rank - 1) is some(ranked) and identical(entry, ranked)
+    found.ranked.get(rank - 1) is some(ranked)
+      and run_of(plant, ranked, margin) is :usable(run)
+      and identical(entry, run)
   }
 
   // If the rises use up the difference in every order, the report says so.
@@ -38,18 +51,14 @@ pub fn write(plant: Plant, found: Comparison, is_brief: Bool = false) -> Text {
   }
 
   var sections: List<Text> = [summary(plant, found)]
-  if not found.ranked.is_empty() { sections.push(ranking(plant, found)) }
+  if not found.ranked.is_empty() { sections.push(ranking(plant, found, margin)) }
+  if unusable_with_margin(plant, found, margin) is some(section) { sections.push(section) }
   if not found.rejected.is_empty() { sections.push(rejections(plant, found)) }
   if not is_brief {
-    spec first_sheet = sections.size
     for at, entry in found.ranked {
-      invariant sections.size == first_sheet + at
-      invariant every done in 0..at {
-        sections[first_sheet + done]
-          == balance_sheet(plant, found.goal, done + 1, found.ranked[done])
+      if run_of(plant, entry, margin) is :usable(run) {
+        sections.push(balance_sheet(plant, found.goal, at + 1, run))
       }
-
-      sections.push(balance_sheet(plant, found.goal, at + 1, entry))
     }
   }
 
@@ -117,22 +126,25 @@ table describe(cause: Cause) -> Str {
   :unsolved   => "unsolved"
 }
 
-fn ranking(plant: Plant, found: Comparison) -> Text {
+fn ranking(plant: Plant, found: Comparison, margin: Margin?) -> Text {
   // Each ranked order has a row, in turn.
   claim any unicode.format_table(rows, _) returned table_text {
     result.contains(table_text)
       and rows.size == 2 + found.ranked.size
       and every at, entry in found.ranked {
-        rows[2 + at] == ranking_row(plant, found.goal, at + 1, entry)
+        rows[2 + at] == ranking_row(plant, found.goal, margin, at + 1, entry)
       }
   }
 
-  var rows = headings(found.goal)
-  for at, entry in found.ranked { rows.push(ranking_row(plant, found.goal, at + 1, entry)) }
+  var rows = headings(found.goal, margin)
+  for at, entry in found.ranked {
+    rows.push(ranking_row(plant, found.goal, margin, at + 1, entry))
+  }
 
-  (title, figure_count) = match found.goal {
-    :least_steam => ("Ranked by steam use", 4)
-    :most_feed => ("Ranked by most feed", 6)
+  (title, figure_count): (Text, Int) = match (found.goal, margin) {
+    (:least_steam, _) => ("Ranked by steam use", 4)
+    (:most_feed, none) => ("Ranked by most feed", 6)
+    (:most_feed, some(percent)) => ("Ranked by most feed, with a margin of {percent}%", 7)
   }
 
   alignments = [Align.right, Align.left] + List.filled(figure_count, Align.right)
@@ -141,8 +153,8 @@ fn ranking(plant: Plant, found: Comparison) -> Text {
     + left_out(found.usable_count - found.ranked.size)
 }
 
-fn headings(goal: Goal) -> List<List<Text>> {
-  match goal {
+fn headings(goal: Goal, margin: Margin?) -> List<List<Text>> {
+  var rows: List<List<Text>> = match goal {
     :least_steam => [
       ["Rank", "Sauce order", "Steam", "Steam at", "Economy", "Hottest sauce", "Extra pumps"],
       ["", "", "kg/h", "°C", "kg/kg", "°C"],
@@ -155,34 +167,57 @@ fn headings(goal: Goal) -> List<List<Text>> {
       ["", "", "kg/h", "kg/h", "kg/h", "°C", "kg/kg", "°C"],
     ]
   }
+
+  if margin is not none {
+    rows[0].insert(3, "Run at")
+    rows[1].insert(3, "kg/h")
+  }
+
+  rows
 }
 
-// The figures are at the order's own feed rate, but the file's rate sets their decimal places.
-fn ranking_row(plant: Plant, goal: Goal, rank: Int, entry: Ranked) -> List<Text> {
-  // It has the order's own steam and pumps, and any most feed and limit.
-  claim result.size == if goal == :most_feed { 10 } else { 7 }
-  claim result[1] == route(plant, entry.order.vessels)
-  claim result[if goal == :most_feed { 4 } else { 2 }] == rate(plant, entry.balance.steam)
-  claim result[result.size - 1]
-    == pump_list(plant, pumps.extra_pumps(entry.order, entry.balance.stages))
+// The figures are at the rate that the order runs at, but the file's rate sets their decimal
+// places.
+fn ranking_row(plant: Plant, goal: Goal, margin: Margin?, rank: Int, entry: Ranked) -> List<Text> {
+  require margin is none or goal == :most_feed
+
+  // Whatever the margin, it has the order's own rank, and any most feed and limit.
+  claim result.size == if margin is not none { 11 } else if goal == :most_feed { 10 } else { 7 }
+  claim result[0] == "{rank}" and result[1] == route(plant, entry.order.vessels)
   claim if goal == :most_feed {
-    result[2] == rate(plant, entry.rate_kg_h) and result[8] == name_limit(plant, entry.limited_by)
+    result[2] == rate(plant, entry.rate_kg_h)
+      and result[result.size - 2] == name_limit(plant, entry.limited_by)
   }
 
-  fed = plant.fed_at(entry.rate_kg_h)
-  balance = entry.balance
+  // It has the order's own steam and pumps, at any rate to run at.
+  claim if run_of(plant, entry, margin) is :usable(run) {
+    result[if goal == :most_feed { result.size - 6 } else { 2 }] == rate(plant, run.balance.steam)
+      and result[result.size - 1]
+        == pump_list(plant, pumps.extra_pumps(run.order, run.balance.stages))
+      and (margin is none or result[3] == rate(plant, run.rate_kg_h))
+  }
+
+  // Nobody is given a rate at which the order doesn't run, or any figure for it.
+  claim if run_of(plant, entry, margin) is :rejected(_, _) {
+    result[3] == "none" and result[10] == "-" and every at in 4..9 { result[at] == "-" }
+  }
+
   var row: List<Text> = ["{rank}", route(plant, entry.order.vessels)]
-  if goal == :most_feed {
-    row.push(rate(plant, entry.rate_kg_h))
-    row.push(rate(plant, fed.product()))
-  }
+  if goal == :most_feed { row.push(rate(plant, entry.rate_kg_h)) }
 
+  :usable(run) = run_of(plant, entry, margin)
+    else return row + ["none", "-", "-", "-", "-", "-", name_limit(plant, entry.limited_by), "-"]
+
+  fed = plant.fed_at(run.rate_kg_h)
+  balance = run.balance
+  if margin is not none { row.push(rate(plant, run.rate_kg_h)) }
+  if goal == :most_feed { row.push(rate(plant, fed.product())) }
   row.push(rate(plant, balance.steam))
   row.push(balance.steam_temperature.to_fixed(1))
   row.push((fed.water_to_remove() / balance.steam).to_fixed(2))
-  row.push(hottest_sauce(plant, entry).to_fixed(1))
+  row.push(hottest_sauce(plant, run).to_fixed(1))
   if goal == :most_feed { row.push(name_limit(plant, entry.limited_by)) }
-  row.push(pump_list(plant, pumps.extra_pumps(entry.order, balance.stages)))
+  row.push(pump_list(plant, pumps.extra_pumps(run.order, balance.stages)))
   row
 }
 
@@ -211,6 +246,24 @@ fn hottest_sauce(plant: Plant, entry: Ranked) -> F64 {
   var hottest: F64 = plant.feed.temperature_c
   for stage in entry.balance.stages { hottest = max(hottest, stage.sauce_temperature()) }
   hottest
+}
+
+// Says why, for each listed order that doesn't run at its rate to run at. Returns none if they all
+// do.
+fn unusable_with_margin(plant: Plant, found: Comparison, margin: Margin?) -> Text? {
+  claim (result is none)
+    == every entry in found.ranked { run_of(plant, entry, margin) is :usable(_) }
+
+  var rows = List<List<Text>>()
+  for entry in found.ranked {
+    if run_of(plant, entry, margin) is :rejected(rate_kg_h, reason) {
+      why = "at {rate(plant, rate_kg_h)} kg/h, {explain(plant, reason)}"
+      rows.push([route(plant, entry.order.vessels), why])
+    }
+  }
+
+  if rows.is_empty() { return none }
+  "Not usable with this margin\n" + unicode.format_table(rows, [])
 }
 
 fn rejections(plant: Plant, found: Comparison) -> Text {

@@ -204,6 +204,87 @@ test "a printed most feed runs with the same figures, and one step faster meets 
   expect sheet_count > 1000 and kinds_seen.size >= 4
 }
 
+// A third of these barely thicken a cold feed, in the narrow range where one order only boils in
+// its first vessel if it's fed fast.
+fn margin_plant_for(seed: Int) -> Plant {
+  if seed % 3 != 0 { return plant_for(seed) }
+
+  var rng = random.new(u64(seed))
+  var plant = kicap()
+  plant.vessels = vessels_of([40.0, 45.0, 35.0])
+  plant.feed.temperature_c = 10.0
+  plant.target_brix = between(edit rng, 19.98, 20.05)
+  plant
+}
+
+// This takes the margin off the printed most feed, as the sauce maker did by hand.
+fn plain_rate_to_run_at(plant: Plant, most: Str, margin: Int) -> Text {
+  digits = most.replace(".", "").to_int() else panic("{most} isn't a number")
+  steps = max((digits / 10 * 100 - digits / 10 * margin) / 100, 1)
+  if plant.feed.rate_kg_h < 100.0 {
+    "{steps / 100}.{(steps % 100).zero_pad(2)}0"
+  } else {
+    "{steps}.0"
+  }
+}
+
+test "with a margin, each order keeps its place, and is as the ordinary report has it at its rate" {
+  var sheet_count = 0, unusable_count = 0
+  for seed in 1..300 {
+    plant = margin_plant_for(seed)
+    if plant.vessels.size > 4 { continue }  // Only 24 orders are listed.
+
+    margin = 1 + seed * 7 % 50
+    found = comparison.compare(plant, 24, :most_feed)
+    (plain, report) = (write(plant, found), write(plant, found, margin: margin))
+    expect section(report, "Vapor chain") == section(plain, "Vapor chain")
+    expect section(report, "Rejected") == section(plain, "Rejected")
+
+    plain_rows = section(plain, "Ranked by most feed")
+    rows = section(report, "Ranked by most feed, with a margin of {margin}%")
+    expect rows.size == plain_rows.size
+
+    var unusable = List<List<Text>>()
+    for rank in 1..=found.ranked.size {
+      (row, plain_row) = (rows[2 + rank], plain_rows[2 + rank])
+      expect row[..3] == plain_row[..3] and row[9] == plain_row[8]
+
+      [_, order, most, run_at, product, steam, steam_at, economy, hottest, limit, pump_places] =
+        row else panic("a row has eleven cells")
+      slower = plain_rate_to_run_at(plant, most, margin)
+      ordinary = report_at(plant, slower)
+      sheet = section(report, "Rank {rank}: ")
+      if section(ordinary, "Rejected").first_where(cells => cells[0] == order) is some(rejected) {
+        expect row[3..] == ["none", "-", "-", "-", "-", "-", limit, "-"] and sheet.is_empty()
+        unusable.push([order, "at {slower} kg/h, {rejected[1]}"])
+        continue
+      }
+
+      expect run_at == slower
+      expect sheet[0][0] == "Rank {rank}: {order}, fed {run_at} kg/h, with {steam} kg/h of steam"
+      expect read_figure(product).meets(read_line(sheet[2 + plant.vessels.size]).outflow)
+
+      fed = plant.fed_at(json.decode<F64>(run_at))
+      audit_sheet(fed, sheet)
+      sheet_count += 1
+
+      same = section(ordinary, "Ranked by steam use").first_where(cells => cells.get(1) == order)
+        else panic("{order} isn't listed at {run_at}")
+      expect same[3..] == [steam_at, economy, hottest, pump_places]
+      expect read_figure(same[2]).meets(read_figure(steam))
+      if fed.is_bench_sized() == plant.is_bench_sized() {  // Otherwise they have different places.
+        expect same[2] == steam and section(ordinary, "Rank {same[0]}: ")[1..] == sheet[1..]
+      }
+    }
+
+    unusable_count += unusable.size
+    if not unusable.is_empty() { unusable.insert(0, ["Not usable with this margin"]) }
+    expect section(report, "Not usable") == unusable
+  }
+
+  expect sheet_count > 1000 and unusable_count > 10
+}
+
 test "each limit has its short name" {
   (reason, name) = each(
     (Rejection.steam_too_cool(none), "steam supply"),

@@ -4,7 +4,7 @@ import io
 import system
 import ./comparison { Goal }
 import ./plant as plants
-import ./rates
+import ./rates { Margin }
 import ./report
 
 const no_usable_order: u8 = 1
@@ -18,10 +18,11 @@ data Options {
   plant: cli.FileOrDash,  // the plant's JSON file, or - for standard input
   top: Limit = 24,        // list at most N usable orders and N rejected ones
   capacity: Bool,         // rank the orders by the most feed that each can take
+  margin: Margin?,        // with --capacity, run each order P percent below its most feed
   brief: Bool,            // leave out each order's temperatures and flows
-}
+} where margin is none or capacity, "--margin needs --capacity"
 
-Options is cli.Cli { plant as "PLANT" }
+Options is cli.Cli { plant as "PLANT", margin as "--margin P" }
 
 fn Options.goal(self) -> Goal {
   if @capacity { :most_feed } else { :least_steam }
@@ -53,7 +54,7 @@ fn main() -> u8 {
       any io.Reader.read_all returned source {
         plants.parse(source) returns plant and {
           found = comparison.compare(plant, options.top, options.goal())
-          io.printed() == report.write(plant, found, options.brief).bytes
+          io.printed() == report.write(plant, found, options.brief, options.margin).bytes
             and (result == 0) == not found.ranked.is_empty()
         }
       }
@@ -87,7 +88,9 @@ fn main() -> u8 {
 
   warn_of_long_run(plant.vessels.size, options.goal())
   found = comparison.compare(plant, options.top, options.goal())
-  io.with_stdout(print => print(report.write(plant, found, options.brief))) catch e {
+  io.with_stdout(
+    print => print(report.write(plant, found, options.brief, options.margin))
+  ) catch e {
     return complain(output_lost, "the output is incomplete: {e}")
   }
 

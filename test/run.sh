@@ -71,3 +71,12 @@ sed "s/10000/$most/" hot.json | "$PROGRAM" - > out
 code=0
 sed "s/10000/$((most + 1))/" hot.json | "$PROGRAM" - > out || code=$?
 test "$code" -eq 1
+
+# A margin leaves every order's rank and most feed alone, and is taken off in full.
+plant 150 7 > seven.json
+"$PROGRAM" seven.json --capacity --brief --top 5040 | grep -E '^ *[0-9]+  V' > without
+"$PROGRAM" seven.json --capacity --margin 10 --top 5040 | grep -E '^ *[0-9]+  V' > with
+test "$(wc -l < with)" -eq 5040
+test "$(tr -s ' ' < with | sed 's/^ //' | cut -d ' ' -f 1-15)" \
+  = "$(tr -s ' ' < without | sed 's/^ //' | cut -d ' ' -f 1-15)"
+awk '$16 != int($15 * 9 / 10) { exit 1 }' with

@@ -12,6 +12,25 @@ pub type Run = usable(Ranked) | rejected(rate_kg_h: Positive, reason: Rejection)
 pub fn run_of(plant: Plant, entry: Ranked, margin: Margin?) -> Run {
   require entry.order.vessels.size == plant.vessels.size > 0
 
+  claim if margin is none { result is :usable(run) and identical(run, entry) }
+
+  // With a margin, it's just what the ordinary report would say of the order at the slower rate.
+  claim if margin is some(percent) {
+    slower = rates.less_margin(plant, entry.rate_kg_h, percent)
+    outcome = verdict.try_order(plant.fed_at(slower), entry.order)
+    match result {
+      :usable(run) => run.order == entry.order
+        and run.rate_kg_h == slower
+        and identical(outcome, :usable(run.balance))
+      :rejected(rate_kg_h, reason) => rate_kg_h == slower and identical(outcome, :rejected(reason))
+    }
+  }
+
+  // A margin never leads to figures that scorch the sauce, or that the plant can't run.
+  claim if margin is not none and result is :usable(run) {
+    verdict.is_usable(plant.fed_at(run.rate_kg_h), run.order, run.balance)
+  }
+
   percent = margin else return :usable(entry)
   rate_kg_h = rates.less_margin(plant, entry.rate_kg_h, percent)
   match verdict.try_order(plant.fed_at(rate_kg_h), entry.order) {

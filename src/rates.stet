@@ -32,6 +32,11 @@ pub proof fn more_steps_are_no_slower(plant: Plant, fewer: Steps, more: Steps) {
   claim if fewer <= more { in_kg_h(plant, fewer) <= in_kg_h(plant, more) }
 }
 
+// Floats can tell every step from the next, as far as any search goes.
+proof fn more_steps_are_faster(plant: Plant, fewer: Steps, more: Steps) {
+  claim if fewer < more <= 10_240_000_000 { in_kg_h(plant, fewer) < in_kg_h(plant, more) }
+}
+
 // The file's rate, rounded up to a step.
 pub fn starting(plant: Plant) -> Steps {
   require plant.feed.rate_kg_h <= max_start
@@ -79,5 +84,25 @@ pub fn trials(start: Steps) -> List<Steps> {
 // A most feed less the margin, rounded down to a step, and at least one step. It's worked out in
 // whole steps, since floats would take 30% off 90 steps and leave a little under 63.
 pub fn less_margin(plant: Plant, most_kg_h: Positive, margin: Margin) -> Positive {
-  in_kg_h(plant, max(in_steps(plant, most_kg_h) * (100 - margin) / 100, 1))
+  // It's the fastest step that leaves the whole margin, or else a single step.
+  claim every most in 1..=10_240_000_000 {
+    if in_kg_h(plant, most) == most_kg_h {
+      any steps: Steps {
+        result == in_kg_h(plant, steps)
+          and (steps == 1 or 100 * (most - steps) >= margin * most)
+          and 100 * (most - (steps + 1)) < margin * most
+      }
+    }
+  }
+
+  whole = in_steps(plant, most_kg_h)
+  prove every most in 1..=10_240_000_000 {
+    if in_kg_h(plant, most) == most_kg_h { most == whole }
+  } by {
+    more_steps_are_faster(plant, most, whole)
+    more_steps_are_faster(plant, whole, most)
+    if whole > 1 { more_steps_are_no_slower(plant, most, whole - 1) }
+  }
+
+  in_kg_h(plant, max(whole * (100 - margin) / 100, 1))
 }

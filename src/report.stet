@@ -20,6 +20,7 @@ pub fn write(
   margin: Margin? = none,
 ) -> Text {
   require margin is none or found.goal == :most_feed
+  require every entry in found.ranked { entry.order.vessels.size == plant.vessels.size > 0 }
 
   // It has the summary and the ranking. Unless it's brief, it has the sheet of each ranked order
   // that runs with the margin, as they all do with none.
@@ -30,6 +31,9 @@ pub fn write(
       result.contains(balance_sheet(plant, found.goal, at + 1, run))
     }
   }
+
+  // If a listed order doesn't run with the margin, the report says why.
+  claim if unusable_with_margin(plant, found, margin) is some(section) { result.contains(section) }
 
   // Pumps are only named for the ranking, and for the sheets of ranked orders.
   claim never uses pump_place except [ranking, balance_sheet]
@@ -56,6 +60,12 @@ pub fn write(
   if not found.rejected.is_empty() { sections.push(rejections(plant, found)) }
   if not is_brief {
     for at, entry in found.ranked {
+      invariant every done in 0..at {
+        if run_of(plant, found.ranked[done], margin) is :usable(run) {
+          sections.has(balance_sheet(plant, found.goal, done + 1, run))
+        }
+      }
+
       if run_of(plant, entry, margin) is :usable(run) {
         sections.push(balance_sheet(plant, found.goal, at + 1, run))
       }

@@ -1,8 +1,10 @@
 // Works out how a ranked order runs once a safety margin is taken off its most feed. This comes
 // after the ranking, so a margin can't change that.
+import ./capacity
 import ./comparison { Ranked }
+import ./orders { Order }
 import ./plant as plants { Plant, Positive }
-import ./rates { Margin }
+import ./rates { Margin, Steps }
 import ./verdict { Rejection }
 
 // An order at its rate to run at. A slower feed doesn't always run, so it may be rejected there.
@@ -36,5 +38,30 @@ pub fn run_of(plant: Plant, entry: Ranked, margin: Margin?) -> Run {
   match verdict.try_order(plant.fed_at(rate_kg_h), entry.order) {
     :usable(balance) => :usable(Ranked { order: entry.order, rate_kg_h, balance, limited_by: none })
     :rejected(reason) => :rejected(rate_kg_h, reason)
+  }
+}
+
+// Whatever most feed the search finds, the rate to run at leaves the whole margin below it, unless
+// it's a single step.
+pub proof fn whole_margin_is_kept(plant: Plant, order: Order, margin: Margin) {
+  require order.vessels.size == plant.vessels.size > 0, plant.feed.rate_kg_h <= rates.max_start
+
+  claim if capacity.most_feed(plant, order) returns some(found) {
+    if rates.less_margin(plant, found.rate_kg_h, margin) returns run_at {
+      any most: Steps {
+        found.rate_kg_h == rates.in_kg_h(plant, most) and any steps: Steps {
+          run_at == rates.in_kg_h(plant, steps)
+            and (steps == 1 or 100 * (most - steps) >= margin * most)
+        }
+      }
+    }
+  }
+
+  // The search goes no further than the steps that `less_margin` is proved for.
+  spec start = rates.starting(plant)
+  prove start <= 10_000_000
+  prove rates.trials(start)[20] == 1024 * start
+  if capacity.most_feed(plant, order) is some(found) {
+    prove any most in 1..=10_240_000_000 { rates.in_kg_h(plant, most) == found.rate_kg_h }
   }
 }

@@ -99,7 +99,6 @@ pub fn less_margin(plant: Plant, most_kg_h: Positive, margin: Margin) -> Positiv
   prove every most in 1..=10_240_000_000 {
     if in_kg_h(plant, most) == most_kg_h { most == whole }
   } by {
-    more_steps_are_faster(plant, most, whole)
     more_steps_are_faster(plant, whole, most)
     if whole > 1 { more_steps_are_no_slower(plant, most, whole - 1) }
   }

@@ -1,0 +1,21 @@
+# Reviews
+
+## 2027-01-08, at 1dbd077
+No bug found.
+
+### What I tried
+- **A second solver,** written for the review, on 26,000 random plants of one to five vessels with smooth tables. Every ranked order had the same steam, steam temperature and pumps, and it could run none of the rejected ones. It used the program's formula for latent heat, so it doesn't check that.
+- **`--capacity` and `--margin`** on 27,000 more, with margins from 1 to 50. The second solver ran each order at its most feed, and none one step faster. It agreed on every rate to run at, its steam, and every `none`. No margin changed a rank, a most feed or a limit.
+- **Extreme numbers** in 5,000 plants: rates, areas and table values from 5e-324 to 1.7e308, targets a hair above the feed, and temperatures exactly at their limits. There was no panic, and no NaN or negative figure.
+- **Odd input:** 22 spellings and misuses of the options; a file that's empty, cut short, doubled, in UTF-16, or has a BOM or a repeated key; the report piped back in; closed or full output; and names with arrows, Chinese, Arabic, emoji or invisible characters.
+- **Times.** Nine vessels took 6 s, and eight with a margin 19 s. Six with `--capacity` and tables of 701 by 91 values took 2.4 s.
+
+### For the owner to decide
+README.md or NOTES.md already names each of these gaps, so they aren't bugs, but each could hurt. The inputs are changes to examples/kicap.json.
+
+1. **Should the heating surface count for scorching?** SPEC.md says "anywhere", but only the feed and the bulk of the sauce are judged. With the example unchanged, the sauce scorches above 95 °C, and the best order is heated by steam at 106.9 °C, or 120 °C at its most feed. If sauce burns onto the tubes, the report gives no warning.
+2. **Should an order be offered if another of its balances scorches?** Feed 2,500 kg/h at 20 °C, with a heat transfer table of 2100 at 10 and 35 °Brix, and 300 at 36 and 70. A → C → B is ranked, with steam at 95.5 °C and sauce at 89.0 °C. It also meets the target with steam at 116.5 °C, which is within the supply, and sauce at 109.4 °C. Someone who throttles the steam by the product's thickness could end up there. That happened for 8 of 166,000 orders with such a step in the table.
+3. **Should a margin cover a slower feed too?** It's asked for because the feed varies, but only one rate is checked. With the feed at 10 °C, a target of 20 and `--capacity --margin 26`, C → A → B is to run at 31,740 kg/h. At 31,400, just 1% slower, C is off the boil.
+4. **Should `--capacity` try more rates before it rejects an order?** With the feed at 95 °C and a target of 20, A → B → C is "rejected at every rate tried". Put 200,000 kg/h in the file, and it's first by steam and second by most feed. Of 20,000 orders that `--capacity` rejected in the random plants, 234 ran at some other rate. Those that I looked at thicken the sauce by only 2 or 3 °Brix.
+
+NOTES.md's open question, on exit code 0 when no order runs with the margin, still stands. I found no plant where that goes for every order, in 40,000 tries on the example's vessels.

@@ -115,6 +115,55 @@ test "an overloaded plant is told that hotter steam would scorch the sauce" with
   })
 }
 
+// The example with too cool a supply, and rises that were only measured that far.
+fn kicap_with_short_rises() -> plants.Plant {
+  var plant = kicap().fed_at(5350.0)
+  plant.steam_supply_c = 70.0
+  plant.sauce.boiling_point_rise_c = measured_between(plant.sauce.boiling_point_rise_c, 40.0, 70.0)
+  plant
+}
+
+const too_soon_to_tell: Text =
+  "it needs steam above the supply's 70 °C, and the tables stop too soon to tell if that would work"
+
+test "if a vessel is beyond a short table, hotter steam is said to be a guess" with scenarios {
+  with_tool(() => {
+    expect run_briefly(kicap_with_short_rises())
+      == all_rejected("6 beyond the tables", List.filled(6, too_soon_to_tell))
+  })
+}
+
+test "with the table measured further, it's told if hotter steam would work" with scenarios {
+  var plant = kicap_with_short_rises()
+  rises = plant.sauce.boiling_point_rise_c
+  plant.sauce.boiling_point_rise_c = SauceTable {
+    temperatures_c: rises.temperatures_c + [130.0],
+    rows: rises.rows.map(row => Row { ..row, values: row.values + [row.values[1] * 1.4] }),
+  }
+
+  var reasons: List<Text> =
+    List.filled(6, "it needs steam above the supply's 70 °C, which would scorch the sauce")
+  reasons[3] = "it needs steam at 111.4 °C, above the supply's 70 °C"
+  reasons[5] = "it needs steam at 110.3 °C, above the supply's 70 °C"
+  with_tool(() => {
+    expect run_briefly(plant)
+      == all_rejected("4 scorching the sauce, 2 needing hotter steam", reasons)
+  })
+}
+
+// Every order's steam is above 70 °C, but only the first one's sauce is.
+test "steam that's beyond a short table doesn't count" with scenarios {
+  var plant = kicap().fed_at(1500.0)
+  plant.steam_supply_c = 70.0
+  plant.sauce.heat_transfer_w_m2_k = measured_between(plant.sauce.heat_transfer_w_m2_k, 40.0, 70.0)
+  var reasons: List<Text> = List.filled(6, "it needs steam above the supply's 70 °C")
+  reasons[0] = too_soon_to_tell
+  with_tool(() => {
+    expect run_briefly(plant)
+      == all_rejected("5 needing hotter steam, 1 beyond the tables", reasons)
+  })
+}
+
 test "a vessel off the boil is the reason, though the steam is too cool as well" with scenarios {
   var plant = kicap()
   plant.feed.temperature_c = 5.0

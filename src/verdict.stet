@@ -2,7 +2,7 @@
 import ./audit
 import ./balance as balances { Balance }
 import ./orders { Order }
-import ./plant as plants { Plant }
+import ./plant as plants { Plant, reaches }
 
 // Why an order isn't ranked. None of these holds a flow, so none can be printed for such an order.
 // Their temperatures are rounded up, as they're printed.
@@ -78,6 +78,16 @@ spec fn is_measured(plant: Plant, balance: Balance) -> Bool {
   }
 }
 
+// Whether some vessel is hotter than a table reaches that stops below the scorching temperature.
+spec fn is_guessed(plant: Plant, balance: Balance) -> Bool {
+  (rises, transfer) = (plant.sauce.boiling_point_rise_c, plant.sauce.heat_transfer_w_m2_k)
+  any stage in balance.stages {
+    not (reaches(rises, plant.sauce.scorching_c) or reaches(rises, stage.vapor_temperature))
+      or not (reaches(transfer, plant.sauce.scorching_c)
+        or reaches(transfer, stage.vapor_temperature + stage.rise))
+  }
+}
+
 pub fn try_order(plant: Plant, order: Order) -> Verdict {
   require plant.vessels.size > 0
 
@@ -106,6 +116,20 @@ pub fn try_order(plant: Plant, order: Order) -> Verdict {
     balances.solve(plant, order) is some(balance)
       and never_scorches(plant, balance)
       and boils_by_steam(balance)
+  }
+
+  // Nobody is simply sent for hotter steam if a vessel is beyond either table, short or not. A file
+  // with a rise below 0 is refused, but it isn't proved that none is interpolated.
+  claim if result is :rejected(reason) and cause_of(reason) == :cool_steam {
+    balances.solve(plant, order) is some(balance) and every stage in balance.stages {
+      reaches(plant.sauce.heat_transfer_w_m2_k, stage.vapor_temperature + stage.rise)
+        and (reaches(plant.sauce.boiling_point_rise_c, stage.vapor_temperature) or stage.rise < 0.0)
+    }
+  }
+
+  // Nor is anyone put off hotter steam by a guess that it would scorch the sauce.
+  claim if result is :rejected(:hotter_steam_scorches) {
+    balances.solve(plant, order) is some(balance) and not is_guessed(plant, balance)
   }
 
   // The steam that's needed is named just when the file would be accepted with that as its supply.

@@ -1,6 +1,6 @@
 import random
 import ./samples {
-  by_brix, kicap, measured_between, order_of, random_order, random_plant, vessels_of,
+  between, by_brix, kicap, measured_between, order_of, random_order, random_plant, vessels_of,
 }
 import ./sauce_table { Row, SauceTable }
 import ./water
@@ -59,9 +59,9 @@ test "rises that just equal the available difference use it up" {
 
 // Forward, the rises are 11.3 °C, or 11.5 with the slow feed. The other order's are 11.7 and 11.6.
 test "rises that use up the difference at only one of the two feed rates aren't blamed" {
-  (vessels, between, below) = each(([0, 1, 2], 56.4, 56.2), ([0, 2, 1], 56.65, 56.5))
+  (vessels, in_between, below) = each(([0, 1, 2], 56.4, 56.2), ([0, 2, 1], 56.65, 56.5))
   var plant = hardy_kicap()
-  plant.steam_supply_c = between
+  plant.steam_supply_c = in_between
   expect try_order(plant, order_of(vessels)) is :rejected(:steam_too_cool(some(_)))
   plant.steam_supply_c = below
   expect try_order(plant, order_of(vessels)) is :rejected(:rises_use_up_difference(some(_)))
@@ -184,6 +184,55 @@ test "the rise table has to reach the water's temperature, and the other the sau
   sauce.boiling_point_rise_c = measured_between(sauce.boiling_point_rise_c, 45.0, rise_end)
   sauce.heat_transfer_w_m2_k = measured_between(sauce.heat_transfer_w_m2_k, 45.0, transfer_end)
   expect forward(plant) == :rejected(:scorches(0, figure))
+}
+
+// A short table as it might turn out if it were measured on, as far as the scorching temperature.
+fn measured_further(short: SauceTable, scorching_c: F64, factor: F64) -> SauceTable {
+  if short.covers_temperature(scorching_c) { return short }
+
+  SauceTable {
+    temperatures_c: short.temperatures_c + [scorching_c],
+    rows: short.rows.map(row => Row { ..row, values: row.values + [row.values[1] * factor] }),
+  }
+}
+
+// Either table may be short, or both or neither.
+test "advice on hotter steam stands, whatever is found when a short table is measured further" {
+  var sent_count = 0, put_off_count = 0
+  for seed in 0..10_000 {
+    var rng = random.new(u64(seed))
+    var plant = random_plant(edit rng, 1 + seed % 4)
+    order = random_order(edit rng, plant.vessels.size)
+    plant.steam_supply_c = plant.condenser_c + between(edit rng, 1.0, 60.0)
+    rise_end = plant.steam_supply_c + between(edit rng, 0.0, 60.0)
+    transfer_end = plant.steam_supply_c + between(edit rng, 0.0, 60.0)
+    rises = measured_between(plant.sauce.boiling_point_rise_c, 0.0, rise_end)
+    transfer = measured_between(plant.sauce.heat_transfer_w_m2_k, 0.0, transfer_end)
+    plant.sauce.boiling_point_rise_c = rises
+    plant.sauce.heat_transfer_w_m2_k = transfer
+
+    :rejected(advice) = try_order(plant, order) else continue
+    match advice {
+      :steam_too_cool(_) => {
+        sent_count += 1
+        balance = balances.solve(plant, order) else panic("it had a balance")
+        expect balance.stages.all(
+          stage => stage.vapor_temperature <= rise_end and stage.sauce_temperature() <= transfer_end
+        )
+      }
+      :hotter_steam_scorches => put_off_count += 1
+      else => continue
+    }
+
+    edit sauce = plant.sauce
+    sauce.boiling_point_rise_c =
+      measured_further(rises, sauce.scorching_c, between(edit rng, 0.7, 1.4))
+    sauce.heat_transfer_w_m2_k =
+      measured_further(transfer, sauce.scorching_c, between(edit rng, 0.7, 1.4))
+    expect try_order(plant, order) is :rejected(reason) and cause_of(reason) == cause_of(advice)
+  }
+
+  expect sent_count > 500 and put_off_count > 100
 }
 
 test "a large cold feed into the last vessel doesn't come to the boil" {

@@ -13,7 +13,7 @@
 7. A pump is shown wherever the sauce moves to a vessel that isn't at a lower pressure, and nowhere else.
 8. If my tables reach the scorching temperature, a hotter supply never gets my file refused, costs me an order or changes its figures. With shorter tables, it can only get the file refused.
 9. No sauce temperature is printed from beyond either table. The feed's is my own figure, and doesn't come from them.
-10. I'm never simply sent for hotter steam when that steam would scorch the sauce or leave a vessel off the boil.
+10. I'm never simply sent for hotter steam when that steam would scorch the sauce or leave a vessel off the boil, or when a vessel in that balance is beyond either table.
 11. The rises are never blamed for an order that runs at a thousandth of my feed.
 12. If I put an order's most feed into my file, the ordinary report calls that order usable, with the same figures. So it never scorches, and its flows add up. With `--margin`, the figures are those that the ordinary report gives at the rate under "Run at".
 13. One step faster it isn't usable, for the reason under "Limited by", unless that's the end of the search.
@@ -32,8 +32,9 @@ Rules 3, 8 and 11 are about one feed rate at a time. So hotter steam can raise a
 - If an order has several balances, the first that the solver finds counts, with no warning.
 - The sauce may reach its scorching temperature exactly. Rises that exactly equal the available difference use it up.
 - The rises depend on the order, so they're judged for each one, at the balance that would meet the target if the steam were hot enough. They're blamed only if they use up the difference both at the file's feed rate and at a thousandth of it, and the total at the thousandth is printed. If the slow feed has no balance, they're judged and printed by the file's rate alone. If the file's rate has none, they're judged by the least that the table allows, and no total is printed.
-- A rejected order with a balance gets the first of these that applies: used-up rises, a scorching feed, a vessel off the boil, flashing past the target, scorching in a vessel, and hotter steam. The vessel that's named is the first such one in the vapor chain. An order with no balance can only get the first two, and is otherwise unsolved.
-- An order that scorches in a vessel is counted as scorching the sauce. If the supply is too cool as well, it's told that hotter steam would scorch the sauce, with no vessel or temperature.
+- A rejected order with a balance gets the first of these that applies: used-up rises, a scorching feed, a vessel off the boil, flashing past the target, tables that stop too soon, scorching in a vessel, and hotter steam. The vessel that's named is the first such one in the vapor chain. An order with no balance can only get the first two, and is otherwise unsolved.
+- A table is short if it stops below the scorching temperature. If an order needs hotter steam, and a vessel is hotter than a short table reaches, it's told that the tables stop too soon, whether or not its balance scorches. It's counted as beyond the tables. Steam that's beyond a table doesn't count.
+- Any other order that scorches in a vessel is counted as scorching the sauce. If the supply is too cool as well, it's told that hotter steam would scorch the sauce, with no vessel or temperature.
 - A balance whose figures don't add up, to a part in a million or a millionth of a degree, is never offered. Its order is reported as unsolved, and so is one whose steam is too large to compute.
 - The steam temperature that a rejected order needs is rounded up, and is named just when the file would be accepted with that figure as its supply.
 - A scorching sauce's temperature is rounded up too, and is left out if any vessel is hotter than either table reaches. The rise table has to reach the temperature at which water would boil in the vessel, and the heat transfer table the sauce's.

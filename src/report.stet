@@ -128,12 +128,13 @@ fn summary(plant: Plant, found: Comparison) -> Text {
 }
 
 table describe(cause: Cause) -> Str {
-  :rises      => "with no temperature difference left"
-  :scorching  => "scorching the sauce"
-  :cool_steam => "needing hotter steam"
-  :no_boiling => "leaving a vessel off the boil"
-  :flashing   => "flashing past the target"
-  :unsolved   => "unsolved"
+  :rises         => "with no temperature difference left"
+  :scorching     => "scorching the sauce"
+  :cool_steam    => "needing hotter steam"
+  :beyond_tables => "beyond the tables"
+  :no_boiling    => "leaving a vessel off the boil"
+  :flashing      => "flashing past the target"
+  :unsolved      => "unsolved"
 }
 
 fn ranking(plant: Plant, found: Comparison, margin: Margin?) -> Text {
@@ -234,7 +235,7 @@ fn ranking_row(plant: Plant, goal: Goal, margin: Margin?, rank: Int, entry: Rank
 fn name_limit(plant: Plant, limited_by: Rejection?) -> Text {
   reason = limited_by else return "end of search"
   match reason {
-    :steam_too_cool(_) => "steam supply"
+    :steam_too_cool(_) | :beyond_tables => "steam supply"
     :scorches(vessel, _) => "scorching in {plant.vessels[vessel].name}"
     :hotter_steam_scorches => "steam and scorching"
     :does_not_boil(vessel) => "{plant.vessels[vessel].name} off the boil"
@@ -325,6 +326,8 @@ fn explain(plant: Plant, reason: Rejection) -> Text {
     :hotter_steam_scorches => "it needs steam above {supply}, which would scorch the sauce"
     :steam_too_cool(some(needed)) => "it needs steam at {needed.to_fixed(1)} °C, above {supply}"
     :steam_too_cool(none) => "it needs steam above {supply}"
+    :beyond_tables =>
+      "it needs steam above {supply}, and the tables stop too soon to tell if that would work"
     :does_not_boil(vessel) => "the sauce wouldn't come to the boil in {plant.vessels[vessel].name}"
     :flashes_past_target => "the feed's own heat boils off too much, even with no steam"
     :unsolved => "the solver found no balance, so it isn't known whether this order works"

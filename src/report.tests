@@ -288,6 +288,7 @@ test "with a margin, each order keeps its place, and is as the ordinary report h
 test "each limit has its short name" {
   (reason, name) = each(
     (Rejection.steam_too_cool(none), "steam supply"),
+    (Rejection.beyond_tables, "steam supply"),
     (Rejection.scorches(2, none), "scorching in C"),
     (Rejection.hotter_steam_scorches, "steam and scorching"),
     (Rejection.does_not_boil(1), "B off the boil"),
@@ -320,6 +321,7 @@ fn plain_reason(reason: Rejection) -> (Int, Text) {
     :steam_too_cool(none) => (2, "needs steam above")
     :does_not_boil(vessel) => (3, "to the boil in {names_of([vessel])}")
     :flashes_past_target => (4, "boils off too much")
+    :beyond_tables => panic("these plants have no short table")
     :unsolved | :rises_use_up_difference(none) => panic("these plants can all be solved")
   }
 }

@@ -3,6 +3,7 @@ import ./audit
 import ./balance as balances { Balance }
 import ./orders { Order }
 import ./plant as plants { Plant, reaches }
+import ./sauce_table { SauceTable }
 
 // Why an order isn't ranked. None of these holds a flow, so none can be printed for such an order.
 // Their temperatures are rounded up, as they're printed.
@@ -14,16 +15,18 @@ pub type Rejection =
   | hotter_steam_scorches
   | scorches(vessel: Int, temperature: F64?)
   | steam_too_cool(needed: F64?)
+  | beyond_tables  // It needs hotter steam, and it isn't known whether that would work.
   | unsolved
 
 // The kinds of rejection, for counting them.
-pub type Cause = rises | scorching | cool_steam | no_boiling | flashing | unsolved
+pub type Cause = rises | scorching | cool_steam | beyond_tables | no_boiling | flashing | unsolved
 
 pub table cause_of(reason: Rejection) -> Cause {
   :rises_use_up_difference(_)       => :rises
   :feed_scorches or :scorches(_, _) => :scorching
   :hotter_steam_scorches            => :scorching
   :steam_too_cool(_)                => :cool_steam
+  :beyond_tables                    => :beyond_tables
   :does_not_boil(_)                 => :no_boiling
   :flashes_past_target              => :flashing
   :unsolved                         => :unsolved
@@ -132,6 +135,14 @@ pub fn try_order(plant: Plant, order: Order) -> Verdict {
     balances.solve(plant, order) is some(balance) and not is_guessed(plant, balance)
   }
 
+  // The tables are only blamed if the supply isn't enough, and a vessel is beyond a short one.
+  claim if result is :rejected(:beyond_tables) {
+    balances.solve(plant, order) is some(balance)
+      and is_guessed(plant, balance)
+      and not (balance.steam_temperature <= plant.steam_supply_c
+        and balance.total_rise() < plant.steam_supply_c - plant.condenser_c)
+  }
+
   // The steam that's needed is named just when the file would be accepted with that as its supply.
   claim if result is :rejected(:steam_too_cool(named)) {
     balances.solve(plant, order) is some(balance) and {
@@ -219,6 +230,7 @@ fn rejection(plant: Plant, order: Order, balance: Balance) -> Rejection? {
   if balance.steam <= 0.0 { return :flashes_past_target }
 
   is_steam_enough = is_difference_left and balance.steam_temperature <= plant.steam_supply_c
+  if not is_steam_enough and is_beyond_short_table(plant, balance) { return :beyond_tables }
 
   // Scorching comes first, so that nobody is sent for hotter steam that would burn the sauce.
   scorched = balance.stages.find_where(stage => is_scorching(plant, stage.sauce_temperature()))
@@ -253,6 +265,21 @@ fn is_within_tables(plant: Plant, balance: Balance) -> Bool {
     plant.sauce.boiling_point_rise_c.covers_temperature(stage.vapor_temperature)
       and plant.sauce.heat_transfer_w_m2_k.covers_temperature(stage.sauce_temperature())
   })
+}
+
+// A table is short if it stops below the scorching temperature. Beyond any other, the sauce is
+// known to scorch.
+fn is_beyond_short_table(plant: Plant, balance: Balance) -> Bool {
+  sauce = plant.sauce
+  balance.stages.any(stage => {
+    stops_too_soon(plant, sauce.boiling_point_rise_c, stage.vapor_temperature)
+      or stops_too_soon(plant, sauce.heat_transfer_w_m2_k, stage.sauce_temperature())
+  })
+}
+
+fn stops_too_soon(plant: Plant, measured: SauceTable, temperature: F64) -> Bool {
+  highest = measured.temperatures_c.last() else return false
+  not (plant.sauce.scorching_c <= highest or temperature <= highest)
 }
 
 // For a temperature that's over a limit, so that it never seems to be within it.

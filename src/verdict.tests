@@ -2,7 +2,7 @@ import random
 import ./samples {
   between, by_brix, kicap, measured_between, order_of, random_order, random_plant, vessels_of,
 }
-import ./sauce_table { Row, SauceTable }
+import ./sauce_table { Row }
 import ./water
 
 // The example, with a sauce that can stand the forward order.
@@ -184,6 +184,26 @@ test "the rise table has to reach the water's temperature, and the other the sau
   sauce.boiling_point_rise_c = measured_between(sauce.boiling_point_rise_c, 45.0, rise_end)
   sauce.heat_transfer_w_m2_k = measured_between(sauce.heat_transfer_w_m2_k, 45.0, transfer_end)
   expect forward(plant) == :rejected(:scorches(0, figure))
+}
+
+test "a table is only blamed if it stops below both a vessel and the scorching temperature" {
+  (rise_end, transfer_end, scorching_c, reason) = each(
+    (97.7, 99.3, 100.0, Rejection.steam_too_cool(none)),
+    (97.5, 130.0, 100.0, Rejection.beyond_tables),
+    (130.0, 99.1, 100.0, Rejection.beyond_tables),
+    (95.0, 95.0, 95.0, Rejection.hotter_steam_scorches),
+    (94.9, 95.0, 95.0, Rejection.beyond_tables),
+    (95.0, 94.9, 95.0, Rejection.beyond_tables),
+    (97.7, 98.0, 98.0, Rejection.hotter_steam_scorches),  // It's only beyond the longer table.
+  )
+
+  var plant = kicap()
+  plant.steam_supply_c = 90.0
+  edit sauce = plant.sauce
+  sauce.scorching_c = scorching_c
+  sauce.boiling_point_rise_c = measured_between(sauce.boiling_point_rise_c, 45.0, rise_end)
+  sauce.heat_transfer_w_m2_k = measured_between(sauce.heat_transfer_w_m2_k, 45.0, transfer_end)
+  expect forward(plant) == :rejected(reason)
 }
 
 // A short table as it might turn out if it were measured on, as far as the scorching temperature.

@@ -283,6 +283,33 @@ test "a feed that flashes past the target is explained" with scenarios {
   })
 }
 
+// The example, with a feed that's only thickened a little.
+fn barely_thickened(feed_c: F64, target_brix: F64) -> plants.Plant {
+  var plant = kicap()
+  plant.feed.temperature_c = feed_c
+  plant.target_brix = target_brix
+  plant
+}
+
+const flashes: Text = "the feed's own heat boils off too much, even with no steam"
+
+test "flashing is the reason, though a vessel is off the boil as well" with scenarios {
+  with_tool(() => {
+    expect run_briefly(barely_thickened(95.0, 19.0))
+      == all_rejected("6 flashing past the target", List.filled(6, flashes))
+  })
+}
+
+test "with a hot feed, an order that needs some steam is still off the boil" with scenarios {
+  reasons = List.filled(4, flashes)
+    + ["A", "B"].map(vessel => "the sauce wouldn't come to the boil in {vessel}")
+
+  with_tool(() => {
+    expect run_briefly(barely_thickened(80.0, 19.0))
+      == all_rejected("2 leaving a vessel off the boil, 4 flashing past the target", reasons)
+  })
+}
+
 test "bad input is explained" with scenarios {
   with_tool(() => {
     expect run_command("x") == refused(`"x": no such file or folder`)

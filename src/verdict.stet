@@ -114,6 +114,22 @@ pub fn try_order(plant: Plant, order: Order) -> Verdict {
   // If the rises use up the difference, that's the reason given, and no flows go with it.
   claim (result is :rejected(:rises_use_up_difference(_))) == rises_use_up_difference(plant, order)
 
+  // Nobody is told that a vessel is off the boil unless it is, or if the balance needs no steam.
+  claim if result is :rejected(:does_not_boil(vessel)) {
+    balances.solve(plant, order) is some(balance)
+      and not (balance.steam <= 0.0)
+      and balance.stages.get(vessel) is some(stage)
+      and not (stage.vapor > 0.0)
+  }
+
+  // Flashing is blamed just when the balance needs no steam. Only the rises and a scorching feed
+  // come first.
+  claim (result is :rejected(:flashes_past_target))
+    == (balances.solve(plant, order) is some(balance)
+      and balance.steam <= 0.0
+      and plant.feed.temperature_c <= plant.sauce.scorching_c
+      and not rises_use_up_difference(plant, order))
+
   // Nobody is simply sent for hotter steam unless that's all that the order lacks.
   claim if result is :rejected(reason) and cause_of(reason) == :cool_steam {
     balances.solve(plant, order) is some(balance)

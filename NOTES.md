@@ -21,6 +21,7 @@
 15. A margin never changes an order's most feed, what limits it, or its rank.
 16. I always get my whole margin: a rate to run at is never above the most feed less P percent, unless it's a single step.
 17. Without `--margin`, no report shows any trace of a margin: each order's figures are at the file's rate, or with `--capacity` at its most feed.
+18. I'm never told that a vessel is off the boil when the order's balance needs no steam.
 
 Rules 3, 8 and 11 are about one feed rate at a time. So hotter steam can raise an order's most feed, and the figures with it. With `--capacity`, "my feed" is the rate that a reason is given for: the starting rate, one step above the most feed, or the rate to run at.
 
@@ -32,7 +33,7 @@ Rules 3, 8 and 11 are about one feed rate at a time. So hotter steam can raise a
 - If an order has several balances, the first that the solver finds counts, with no warning.
 - The sauce may reach its scorching temperature exactly. Rises that exactly equal the available difference use it up.
 - The rises depend on the order, so they're judged for each one, at the balance that would meet the target if the steam were hot enough. They're blamed only if they use up the difference both at the file's feed rate and at a thousandth of it, and the total at the thousandth is printed. If the slow feed has no balance, they're judged and printed by the file's rate alone. If the file's rate has none, they're judged by the least that the table allows, and no total is printed.
-- A rejected order with a balance gets the first of these that applies: used-up rises, a scorching feed, a vessel off the boil, flashing past the target, tables that stop too soon, scorching in a vessel, and hotter steam. The vessel that's named is the first such one in the vapor chain. An order with no balance can only get the first two, and is otherwise unsolved.
+- A rejected order with a balance gets the first of these that applies: used-up rises, a scorching feed, flashing past the target (the balance needs no steam, or less than none), a vessel off the boil, tables that stop too soon, scorching in a vessel, and hotter steam. The vessel that's named is the first such one in the vapor chain. An order with no balance can only get the first two, and is otherwise unsolved.
 - A table is short if it stops below the scorching temperature. If an order needs hotter steam, and a vessel is hotter than a short table reaches, it's told that the tables stop too soon, whether or not its balance scorches. It's counted as beyond the tables. Steam that's beyond a table doesn't count.
 - Any other order that scorches in a vessel is counted as scorching the sauce. If the supply is too cool as well, it's told that hotter steam would scorch the sauce, with no vessel or temperature.
 - A balance whose figures don't add up, to a part in a million or a millionth of a degree, is never offered. Its order is reported as unsolved, and so is one whose steam is too large to compute.

@@ -238,12 +238,13 @@ fn rejection(plant: Plant, order: Order, balance: Balance) -> Rejection? {
 
   if is_scorching(plant, plant.feed.temperature_c) { return :feed_scorches }
 
+  // A feed that flashes off too much can leave another vessel with less than nothing to boil.
+  if balance.steam <= 0.0 { return :flashes_past_target }
   if balance.stages.find_where(stage => not (stage.vapor > 0.0)) is some(vessel) {
     return :does_not_boil(vessel)
   }
 
   if balance.steam.is_nan() { return :unsolved }  // Its heats were too large to compute with.
-  if balance.steam <= 0.0 { return :flashes_past_target }
 
   is_steam_enough = is_difference_left and balance.steam_temperature <= plant.steam_supply_c
   if not is_steam_enough and is_beyond_short_table(plant, balance) { return :beyond_tables }

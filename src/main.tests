@@ -450,6 +450,57 @@ test "an order that's off the boil at the file's rate may run faster" with scena
   })
 }
 
+// A → B → C flashes at 160,000 kg/h, and scorches long before 320,000.
+test "an order that only runs between two trial rates is ranked" with scenarios {
+  stdout = """
+    Vapor chain: steam → A → B → C → condenser
+    Tried 6 orders: 5 usable at some feed rate, 1 flashing past the target.
+
+    Ranked by most feed
+    Rank  Sauce order  Most feed   Product   Steam  Steam at  Economy  Hottest sauce  Limited by      Extra pumps
+                            kg/h      kg/h    kg/h        °C    kg/kg             °C
+       1  B → A → C     335235.0  301711.5  3866.6     120.0     8.67           95.0  steam supply    B → A
+       2  A → B → C     229129.0  206216.1   999.9     101.7    22.92           95.0  scorching in A  none
+       3  A → C → B     227126.0  204413.4  4048.2     120.0     5.61           95.0  steam supply    C → B
+       4  C → A → B     160614.0  144552.6  6509.6     120.0     2.47           95.0  steam supply    C → A
+       5  C → B → A     141092.0  126982.8  6311.0     120.0     2.24           95.0  steam supply    C → B, B → A
+
+    Rejected at every rate tried, with the reasons at 5000.0 kg/h
+    B → C → A  the feed's own heat boils off too much, even with no steam
+
+    """
+
+  with_tool(() => {
+    expect run_capacity(barely_thickened(95.0, 20.0), "--brief") == CommandResult { stdout }
+  })
+}
+
+// C → A → B is off the boil at 24,000 kg/h, and needs hotter steam at 48,000.
+test "an order that comes to the boil between two trial rates is ranked" with scenarios {
+  stdout = """
+    Vapor chain: steam → A → B → C → condenser
+    Tried 6 orders: 5 usable at some feed rate, 1 leaving a vessel off the boil.
+
+    Ranked by most feed
+    Rank  Sauce order  Most feed  Product   Steam  Steam at  Economy  Hottest sauce  Limited by      Extra pumps
+                            kg/h     kg/h    kg/h        °C    kg/kg             °C
+       1  A → B → C      52804.0  47523.6  6511.0     120.0     0.81           71.8  steam supply    none
+       2  B → A → C      49276.0  44348.4  5258.5     112.5     0.94           73.1  B off the boil  B → A
+       3  A → C → B      49101.0  44190.9  6669.3     120.0     0.74           69.9  steam supply    C → B
+       4  B → C → A      43132.0  38818.8  5721.2     120.0     0.75           78.3  steam supply    C → A
+       5  C → A → B      42892.0  38602.8  4780.3     120.0     0.90           87.3  steam supply    C → A
+
+    Rejected at every rate tried, with the reasons at 3000.0 kg/h
+    C → B → A  the sauce wouldn't come to the boil in C
+
+    """
+
+  with_tool(() => {
+    expect run_capacity(barely_thickened(10.0, 20.0).fed_at(3000.0), "--brief")
+      == CommandResult { stdout }
+  })
+}
+
 test "a bench-sized plant's most feed is in hundredths" with scenarios {
   var plant = kicap().fed_at(50.0)
   plant.vessels[0].area_m2 = 0.4
@@ -732,5 +783,31 @@ test "an order that doesn't run with the margin keeps its rank, but isn't offere
 
     full = run_capacity(plant, "--margin 30").stdout
     expect full.starts_with(stdout) and full.contains("Rank 4: ") and not full.contains("Rank 5: ")
+  })
+}
+
+test "an order that only runs between two trial rates gets its margin" with scenarios {
+  stdout = """
+    Vapor chain: steam → A → B → C → condenser
+    Tried 6 orders: 5 usable at some feed rate, 1 flashing past the target.
+
+    Ranked by most feed, with a margin of 30%
+    Rank  Sauce order  Most feed    Run at   Product   Steam  Steam at  Economy  Hottest sauce  Limited by      Extra pumps
+                            kg/h      kg/h      kg/h    kg/h        °C    kg/kg             °C
+       1  B → A → C     335235.0  234664.0  211197.6  1822.4     102.7    12.88           95.0  steam supply    B → A
+       2  A → B → C     229129.0      none         -       -         -        -              -  scorching in A  -
+    … and 3 more, which a larger --top shows.
+
+    Not usable with this margin
+    A → B → C  at 160390.0 kg/h, the feed's own heat boils off too much, even with no steam
+
+    Rejected at every rate tried, with the reasons at 5000.0 kg/h
+    B → C → A  the feed's own heat boils off too much, even with no steam
+
+    """
+
+  with_tool(() => {
+    expect run_capacity(barely_thickened(95.0, 20.0), "--margin 30 --top 2 --brief")
+      == CommandResult { stdout }
   })
 }

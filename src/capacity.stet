@@ -7,6 +7,46 @@ import ./verdict { Rejection, Verdict }
 // The order is limited by its rejection one step faster. That's none at the end of the search.
 pub data MostFeed { rate_kg_h: Positive, limited_by: Rejection? }
 
+// A rejection as "Limited by" names it, without the figures that change from one rate to the next.
+pub type Limit =
+  | steam_supply
+  | scorching(vessel: Int)
+  | steam_and_scorching
+  | off_the_boil(vessel: Int)
+  | flashing
+  | rises
+  | no_balance
+  | scorching_feed
+
+pub table limit_of(reason: Rejection) -> Limit {
+  :steam_too_cool(_) or :beyond_tables => :steam_supply
+  :scorches(vessel, _)                 => :scorching(vessel)
+  :hotter_steam_scorches               => :steam_and_scorching
+  :does_not_boil(vessel)               => :off_the_boil(vessel)
+  :flashes_past_target                 => :flashing
+  :rises_use_up_difference(_)          => :rises
+  :unsolved                            => :no_balance
+  :feed_scorches                       => :scorching_feed
+}
+
+// The order runs at this rate, and from `slower` to `faster`, no limit is met on both sides of it.
+spec fn runs_between_limits(
+  plant: Plant,
+  order: Order,
+  slower: Steps,
+  steps: Steps,
+  faster: Steps,
+) -> Bool {
+  order.vessels.size == plant.vessels.size > 0
+    and slower < steps < faster
+    and limit_at(plant, order, steps) is none
+    and every below in slower..steps {
+      every above in steps + 1..=faster {
+        limit_at(plant, order, below) != limit_at(plant, order, above)
+      }
+    }
+}
+
 // Returns none if the order runs at no trial rate.
 pub fn most_feed(plant: Plant, order: Order) -> MostFeed? {
   require order.vessels.size == plant.vessels.size > 0, plant.feed.rate_kg_h <= rates.max_start
@@ -20,6 +60,17 @@ pub fn most_feed(plant: Plant, order: Order) -> MostFeed? {
   claim every steps in tried {
     if try_at(plant, order, steps) is :usable(_) {
       result is some(most) and most.rate_kg_h >= rates.in_kg_h(plant, steps)
+    }
+  }
+
+  // However narrow its range, an order isn't missed if it runs between two trial rates, and is
+  // flashing or off the boil at the slower one, unless it meets the same limit on both sides.
+  claim every at in 0..20 {
+    every steps: Steps {
+      if limit_at(plant, order, tried[at]) is some(:flashing | :off_the_boil(_))
+          and runs_between_limits(plant, order, tried[at], steps, tried[at + 1]) {
+        result is not none
+      }
     }
   }
 
@@ -78,6 +129,15 @@ pub fn most_feed(plant: Plant, order: Order) -> MostFeed? {
   :rejected(reason) =
     try_at(plant, order, failing) else panic("it was rejected at this rate before")
   MostFeed { rate_kg_h: rates.in_kg_h(plant, running), limited_by: reason }
+}
+
+// Returns none if the order runs at this rate.
+fn limit_at(plant: Plant, order: Order, steps: Steps) -> Limit? {
+  require order.vessels.size == plant.vessels.size > 0
+
+  claim (result is none) == (try_at(plant, order, steps) is :usable(_))
+
+  if try_at(plant, order, steps) is :rejected(reason) { limit_of(reason) } else { none }
 }
 
 // What the ordinary report would say of the order, with only the feed rate changed.

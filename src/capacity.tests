@@ -89,6 +89,63 @@ test "the most feed of a random order meets each of its rules" {
   expect limited_count > 500 and unlimited_count > 10 and rejected_count > 100
 }
 
+fn is_flashing_or_off_the_boil(plant: Plant, order: Order, rate_kg_h: Int) -> Bool {
+  verdict_at(plant, order, F64(rate_kg_h)) is :rejected(:flashes_past_target | :does_not_boil(_))
+}
+
+// The rate at which an order stops flashing or comes to the boil, if it's slow to do so.
+fn first_boiling_rate(plant: Plant, order: Order) -> Int? {
+  var slow = 200, fast = 200
+  while is_flashing_or_off_the_boil(plant, order, fast) {
+    if fast > 1_000_000 { return none }
+    slow = fast
+    fast *= 2
+  }
+
+  if slow == fast { return none }
+  while fast - slow > 1 {
+    middle = (slow + fast) / 2
+    if is_flashing_or_off_the_boil(plant, order, middle) { slow = middle } else { fast = middle }
+  }
+
+  fast
+}
+
+// The supply, the scorching temperature or both are lowered to just what the order needs at the
+// slowest rate at which it runs. That mostly leaves it a range of a single step.
+test "an order's range is found however narrow it is, and wherever the search starts" {
+  var flashing_count = 0, off_the_boil_count = 0
+  for seed in 0..2000 {
+    var rng = random.new(u64(seed))
+    var plant = random_plant(edit rng, 2 + seed % 3)
+    plant.target_brix = plant.feed.brix * between(edit rng, 1.02, 1.2)
+    order = random_order(edit rng, plant.vessels.size)
+    slowest = F64(first_boiling_rate(plant, order) else continue)
+    :usable(balance) = verdict_at(plant, order, slowest) else continue
+
+    lowered = rng.below(3)
+    if lowered != 0 { plant.steam_supply_c = balance.steam_temperature }
+    if lowered != 1 {
+      plant.sauce.scorching_c = max(balance.stages[0].sauce_temperature(), plant.feed.temperature_c)
+    }
+
+    plant.feed.rate_kg_h = max(slowest * 10.0.pow(between(edit rng, -2.0, 0.7)), 100.0)
+    most = most_feed(plant, order) else panic("seed {seed} runs at {slowest} kg/h")
+    expect most.rate_kg_h >= slowest and verdict_at(plant, order, most.rate_kg_h) is :usable(_)
+    expect most.limited_by is some(reason)
+      and verdict_at(plant, order, most.rate_kg_h + 1.0) == :rejected(reason)
+
+    if most.rate_kg_h > slowest { continue }
+    if verdict_at(plant, order, slowest - 1.0) is :rejected(:flashes_past_target) {
+      flashing_count += 1
+    } else {
+      off_the_boil_count += 1
+    }
+  }
+
+  expect flashing_count > 20 and off_the_boil_count > 20
+}
+
 test "a hotter supply never lowers a most feed" {
   var raised_count = 0
   for seed in 0..600 {

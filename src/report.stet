@@ -2,6 +2,7 @@
 part proofs/report
 
 import unicode { Align }
+import ./capacity
 import ./comparison { Comparison, Goal, Ranked, Rejected }
 import ./margins { run_of }
 import ./orders { Order }
@@ -234,15 +235,15 @@ fn ranking_row(plant: Plant, goal: Goal, margin: Margin?, rank: Int, entry: Rank
 
 fn name_limit(plant: Plant, limited_by: Rejection?) -> Text {
   reason = limited_by else return "end of search"
-  match reason {
-    :steam_too_cool(_) | :beyond_tables => "steam supply"
-    :scorches(vessel, _) => "scorching in {plant.vessels[vessel].name}"
-    :hotter_steam_scorches => "steam and scorching"
-    :does_not_boil(vessel) => "{plant.vessels[vessel].name} off the boil"
-    :flashes_past_target => "flashing"
-    :rises_use_up_difference(_) => "rises"
-    :unsolved => "no balance"
-    :feed_scorches => panic("a feed that scorches doesn't run at any rate")
+  match capacity.limit_of(reason) {
+    :steam_supply => "steam supply"
+    :scorching(vessel) => "scorching in {plant.vessels[vessel].name}"
+    :steam_and_scorching => "steam and scorching"
+    :off_the_boil(vessel) => "{plant.vessels[vessel].name} off the boil"
+    :flashing => "flashing"
+    :rises => "rises"
+    :no_balance => "no balance"
+    :scorching_feed => panic("a feed that scorches doesn't run at any rate")
   }
 }
 

@@ -22,6 +22,7 @@
 16. I always get my whole margin: a rate to run at is never above the most feed less P percent, unless it's a single step.
 17. Without `--margin`, no report shows any trace of a margin: each order's figures are at the file's rate, or with `--capacity` at its most feed.
 18. I'm never told that a vessel is off the boil when the order's balance needs no steam.
+19. `--capacity` never rejects an order that runs between two neighboring trial rates, if its reason at the slower one is flashing or a vessel off the boil. The one exception is where, from one of those rates to the other, it has the same reason both below and above its range, as "Limited by" would name it.
 
 Rules 3, 8 and 11 are about one feed rate at a time. So hotter steam can raise an order's most feed, and the figures with it. With `--capacity`, "my feed" is the rate that a reason is given for: the starting rate, one step above the most feed, or the rate to run at.
 
@@ -41,6 +42,7 @@ Rules 3, 8 and 11 are about one feed rate at a time. So hotter steam can raise a
 - A scorching sauce's temperature is rounded up too, and is left out if any vessel is hotter than either table reaches. The rise table has to reach the temperature at which water would boil in the vessel, and the heat transfer table the sauce's.
 - Orders are tried in dictionary order of the vessels' places in the file. Ties in steam use, and rejected orders, are listed that way too. With `--capacity`, a tie in most feed goes to less steam first. That's the steam at the most feed, even where `--margin` prints the steam at a slower one.
 - Rates and flows have one decimal place, or three if the file's rate is under 100 kg/h, whatever an order's most feed is. The file's rate sets the step of `--capacity` too, so 99.999 kg/h starts at 100 and goes in hundredths.
+- `--capacity` only looks for a range between two trial rates if the order runs at no trial rate. It looks at faster rates first.
 - The limit of 10,000,000 kg/h is on the file's rate, and only with `--capacity`. A most feed may be above it.
 - A plant file with an unknown field, two vessels of one name or no working vessel is refused. So is one whose steam supply isn't hotter than its condenser, or whose target isn't thicker than its feed.
 - Names that differ only in the spaces around them, or in how an accent was typed, are one name. Case counts.

@@ -47,16 +47,12 @@ spec fn runs_between_limits(
     }
 }
 
-// Returns none if the order runs at no trial rate.
+// Returns none if no rate is found at which the order runs.
 pub fn most_feed(plant: Plant, order: Order) -> MostFeed? {
   require order.vessels.size == plant.vessels.size > 0, plant.feed.rate_kg_h <= rates.max_start
 
-  // An order has a most feed just if it runs at some trial rate. It's no less than any of those.
+  // An order has a most feed if it runs at some trial rate. It's no less than any of those.
   spec tried = rates.trials(rates.starting(plant))
-  claim if result is not none {
-    any steps in tried { try_at(plant, order, steps) is :usable(_) }
-  }
-
   claim every steps in tried {
     if try_at(plant, order, steps) is :usable(_) {
       result is some(most) and most.rate_kg_h >= rates.in_kg_h(plant, steps)
@@ -95,14 +91,9 @@ pub fn most_feed(plant: Plant, order: Order) -> MostFeed? {
   // The report has no name for this limit, since the feed is just as hot at any rate.
   claim result?.limited_by is not some(:feed_scorches)
 
-  // A slower feed doesn't always run, so this works down from the fastest.
   trials = rates.trials(rates.starting(plant))
-  fastest = try trials.find_last_where(steps => try_at(plant, order, steps) is :usable(_))
-  prove every steps in trials {
-    if try_at(plant, order, steps) is :usable(_) { steps <= trials[fastest] }
-  }
-
-  var running = trials[fastest]
+  (fastest, found) = try find_running(plant, order, trials)
+  var running = found
   prove every steps in trials {
     if steps <= running { rates.in_kg_h(plant, steps) <= rates.in_kg_h(plant, running) }
   } by {
@@ -113,7 +104,7 @@ pub fn most_feed(plant: Plant, order: Order) -> MostFeed? {
     else return MostFeed { rate_kg_h: rates.in_kg_h(plant, running), limited_by: none }
 
   while failing - running > 1 {
-    invariant trials[fastest] <= running < failing <= trials[fastest + 1]
+    invariant found <= running < failing <= trials[fastest + 1]
     invariant verdict.try_order(plant.fed_at(rates.in_kg_h(plant, running)), order) is :usable(_)
 
     middle = running + (failing - running) / 2
@@ -129,6 +120,44 @@ pub fn most_feed(plant: Plant, order: Order) -> MostFeed? {
   :rejected(reason) =
     try_at(plant, order, failing) else panic("it was rejected at this rate before")
   MostFeed { rate_kg_h: rates.in_kg_h(plant, running), limited_by: reason }
+}
+
+// A rate at which an order doesn't run.
+type Miss { steps: Steps, limit: Limit }
+
+// Returns the place of a trial rate, and a rate from there to the next at which the order runs. A
+// slower feed doesn't always run, so this works down from the fastest.
+fn find_running(plant: Plant, order: Order, trials: [Steps]) -> (Int, Steps)? {
+  require order.vessels.size == plant.vessels.size > 0
+
+  var misses = List<Miss>()
+  for at, steps in reverse trials {
+    limit = limit_at(plant, order, steps) else return (at, steps)
+    misses.insert(0, Miss { steps, limit })
+  }
+
+  // A faster feed can cure these two limits, and then meet another before the next trial rate.
+  for at in reverse 0..misses.size - 1 {
+    if misses[at].limit is :flashing | :off_the_boil(_)
+        and running_between(plant, order, misses[at], misses[at + 1]) is some(steps) {
+      return (at, steps)
+    }
+  }
+
+  none
+}
+
+// Closes in on each rate at which the limit changes, since the order may run there. A third limit
+// in the middle doesn't tell which side a range is on, so both are searched, the faster one first.
+fn running_between(plant: Plant, order: Order, slower: Miss, faster: Miss) -> Steps? {
+  require order.vessels.size == plant.vessels.size > 0
+
+  if slower.limit == faster.limit or faster.steps - slower.steps <= 1 { return none }
+
+  steps = slower.steps + (faster.steps - slower.steps) / 2
+  limit = limit_at(plant, order, steps) else return steps
+  middle = Miss { steps, limit }
+  running_between(plant, order, middle, faster) else running_between(plant, order, slower, middle)
 }
 
 // Returns none if the order runs at this rate.

@@ -75,7 +75,7 @@ test "the most feed of a random order meets each of its rules" {
     steps = (most.rate_kg_h * per_kg_h).round()
     expect most.rate_kg_h == steps / per_kg_h
     expect verdict_at(plant, order, most.rate_kg_h) is :usable(_)
-    expect not running.is_empty() and running.all(rate => rate <= most.rate_kg_h)
+    expect running.all(rate => rate <= most.rate_kg_h)
     expect (most.limited_by is none) == running.has(trials[20])
     if most.limited_by is some(reason) {
       expect verdict_at(plant, order, (steps + 1.0) / per_kg_h) == :rejected(reason)

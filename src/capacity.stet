@@ -29,6 +29,12 @@ pub table limit_of(reason: Rejection) -> Limit {
   :feed_scorches                       => :scorching_feed
 }
 
+spec fn runs_at(plant: Plant, order: Order, steps: Steps) -> Bool {
+  order.vessels.size == plant.vessels.size > 0
+    and try_at(plant, order, steps) returns _
+    and try_at(plant, order, steps) is :usable(_)
+}
+
 // The order runs at this rate, and from `slower` to `faster`, no limit is met on both sides of it.
 spec fn runs_between_limits(
   plant: Plant,
@@ -42,7 +48,7 @@ spec fn runs_between_limits(
     and limit_at(plant, order, steps) is none
     and every below in slower..steps {
       every above in steps + 1..=faster {
-        limit_at(plant, order, below) != limit_at(plant, order, above)
+        if limit_at(plant, order, below) is some(limit) { limit_at(plant, order, above) != limit }
       }
     }
 }
@@ -51,10 +57,12 @@ spec fn runs_between_limits(
 pub fn most_feed(plant: Plant, order: Order) -> MostFeed? {
   require order.vessels.size == plant.vessels.size > 0, plant.feed.rate_kg_h <= rates.max_start
 
-  // An order has a most feed if it runs at some trial rate. It's no less than any of those.
   spec tried = rates.trials(rates.starting(plant))
+  claim rates.trials(rates.starting(plant)) returns _  // So that callers can use the claims below.
+
+  // An order has a most feed if it runs at some trial rate. It's no less than any of those.
   claim every steps in tried {
-    if try_at(plant, order, steps) is :usable(_) {
+    if runs_at(plant, order, steps) {
       result is some(most) and most.rate_kg_h >= rates.in_kg_h(plant, steps)
     }
   }
@@ -68,6 +76,11 @@ pub fn most_feed(plant: Plant, order: Order) -> MostFeed? {
         result is not none
       }
     }
+  }
+
+  // A most feed is on a step, and no faster than the highest trial rate.
+  claim if result is some(most) {
+    any steps in 1..=tried[20] { most.rate_kg_h == rates.in_kg_h(plant, steps) }
   }
 
   // The order runs at its most feed.
@@ -130,14 +143,47 @@ type Miss { steps: Steps, limit: Limit }
 fn find_running(plant: Plant, order: Order, trials: [Steps]) -> (Int, Steps)? {
   require order.vessels.size == plant.vessels.size > 0
 
+  claim if result is none {
+    every steps in trials { limit_at(plant, order, steps) is not none }
+  }
+
+  claim if result is some((at, steps)) {
+    0 <= at < trials.size
+      and (steps == trials[at] or (at + 1 < trials.size and trials[at] < steps < trials[at + 1]))
+      and runs_at(plant, order, steps)
+      and every later in at + 1..trials.size { limit_at(plant, order, trials[later]) is not none }
+  }
+
+  claim every at in 0..trials.size - 1 {
+    every steps: Steps {
+      if limit_at(plant, order, trials[at]) is some(:flashing | :off_the_boil(_))
+          and runs_between_limits(plant, order, trials[at], steps, trials[at + 1]) {
+        result is not none
+      }
+    }
+  }
+
   var misses = List<Miss>()
   for at, steps in reverse trials {
+    invariant misses.size == trials.size - at
+    invariant every later in at..trials.size {
+      misses[later - at].steps == trials[later]
+        and limit_at(plant, order, trials[later]) == misses[later - at].limit
+    }
+
     limit = limit_at(plant, order, steps) else return (at, steps)
     misses.insert(0, Miss { steps, limit })
   }
 
   // A faster feed can cure these two limits, and then meet another before the next trial rate.
   for at in reverse 0..misses.size - 1 {
+    invariant every later in at..trials.size - 1 {
+      every steps: Steps {
+        not (misses[later].limit is :flashing | :off_the_boil(_)
+          and runs_between_limits(plant, order, trials[later], steps, trials[later + 1]))
+      }
+    }
+
     if misses[at].limit is :flashing | :off_the_boil(_)
         and running_between(plant, order, misses[at], misses[at + 1]) is some(steps) {
       return (at, steps)
@@ -151,6 +197,16 @@ fn find_running(plant: Plant, order: Order, trials: [Steps]) -> (Int, Steps)? {
 // in the middle doesn't tell which side a range is on, so both are searched, the faster one first.
 fn running_between(plant: Plant, order: Order, slower: Miss, faster: Miss) -> Steps? {
   require order.vessels.size == plant.vessels.size > 0
+  proved require limit_at(plant, order, slower.steps) == slower.limit
+  proved require limit_at(plant, order, faster.steps) == faster.limit
+
+  claim if result is some(found) {
+    slower.steps < found < faster.steps and runs_at(plant, order, found)
+  }
+
+  claim every hidden: Steps {
+    if runs_between_limits(plant, order, slower.steps, hidden, faster.steps) { result is not none }
+  }
 
   if slower.limit == faster.limit or faster.steps - slower.steps <= 1 { return none }
 
@@ -164,7 +220,7 @@ fn running_between(plant: Plant, order: Order, slower: Miss, faster: Miss) -> St
 fn limit_at(plant: Plant, order: Order, steps: Steps) -> Limit? {
   require order.vessels.size == plant.vessels.size > 0
 
-  claim (result is none) == (try_at(plant, order, steps) is :usable(_))
+  claim (result is none) == runs_at(plant, order, steps)
 
   if try_at(plant, order, steps) is :rejected(reason) { limit_of(reason) } else { none }
 }

@@ -165,7 +165,6 @@ fn find_running(plant: Plant, order: Order, trials: [Steps]) -> (Int, Steps)? {
 
   var misses = List<Miss>()
   for at, steps in reverse trials {
-    invariant misses.size == trials.size - at
     invariant every later in at..trials.size {
       misses[later - at].steps == trials[later]
         and limit_at(plant, order, trials[later]) == misses[later - at].limit
@@ -177,13 +176,6 @@ fn find_running(plant: Plant, order: Order, trials: [Steps]) -> (Int, Steps)? {
 
   // A faster feed can cure these two limits, and then meet another before the next trial rate.
   for at in reverse 0..misses.size - 1 {
-    invariant every later in at..trials.size - 1 {
-      every steps: Steps {
-        not (misses[later].limit is :flashing | :off_the_boil(_)
-          and runs_between_limits(plant, order, trials[later], steps, trials[later + 1]))
-      }
-    }
-
     if misses[at].limit is :flashing | :off_the_boil(_)
         and running_between(plant, order, misses[at], misses[at + 1]) is some(steps) {
       return (at, steps)

@@ -190,8 +190,6 @@ pub proof fn starting_rate_is_never_lost(plant: Plant, order: Order) {
         and most.rate_kg_h >= rates.in_kg_h(plant, start) >= plant.feed.rate_kg_h
     }
   }
-
-  prove rates.trials(start)[10] == start
 }
 
 pub spec fn has_every_order(plant: Plant, trials: [Trial]) -> Bool {

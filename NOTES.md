@@ -1,7 +1,7 @@
 # Notes
 
 ## Open questions
-- What should `--margin` do with an order that doesn't run at its rate to run at? A slower feed doesn't always run: with a cold feed, a vessel can go off the boil. Rules 2 to 5 forbid figures for it, and rule 16 forbids a faster rate. So it keeps its rank, most feed and limit, but has "none" under "Run at", no other figures and no sheet. Its rate and the reason are listed below the ranking. The exit code stays 0, as the ticket says, even if that goes for every order.
+None.
 
 ## Rules that must always hold
 1. The sauce visits each working vessel exactly once in every order tried, and every such order is tried.
@@ -23,13 +23,14 @@
 17. Without `--margin`, no report shows any trace of a margin: each order's figures are at the file's rate, or with `--capacity` at its most feed.
 18. I'm never told that a vessel is off the boil when the order's balance needs no steam.
 19. `--capacity` never rejects an order that runs between two neighboring trial rates, if its reason at the slower one is flashing or a vessel off the boil. The one exception is where, from one of those rates to the other, it has the same reason both below and above its range, as "Limited by" would name it.
+20. An order that doesn't run with its margin keeps its rank, most feed and limit, gets no figures, and leaves the exit code at 0.
 
 Rules 3, 8 and 11 are about one feed rate at a time. So hotter steam can raise an order's most feed, and the figures with it. With `--capacity`, "my feed" is the rate that a reason is given for: the starting rate, one step above the most feed, or the rate to run at.
 
 ## Other rules
 - The condenser is held at its temperature, and the steam is throttled down from its supply to hit the target. The "available temperature difference" is the supply's temperature less the condenser's.
 - Scorching is judged in the feed and in the bulk of the sauce in each vessel, and not in the film on the heating surface.
-- Every vessel must boil. An order in which one only warms the sauce is rejected.
+- Every vessel must boil. An order in which one makes no vapor is rejected.
 - Thickness is dissolved solids, in °Brix.
 - If an order has several balances, the first that the solver finds counts, with no warning.
 - The sauce may reach its scorching temperature exactly. Rises that exactly equal the available difference use it up.

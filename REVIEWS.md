@@ -38,3 +38,6 @@ README.md or NOTES.md names each of these, so they aren't bugs. The inputs are c
 5. **Should a reason say when it's an estimate from beyond the tables?** Feed 5,350 kg/h with a supply of 70 °C, and give the rise table the same values at 40 and 70 °C. C → A → B just "needs steam above the supply's 70 °C". Add a column at 130 °C with 1.4 times those rises, and that steam "would scorch the sauce". So someone could pay for steam that they can't use. Of 27,000 random orders with that advice, 56 scorched or went off the boil with longer tables. Another 339 were told that hotter steam would scorch, and with longer tables only needed the steam. Tables that reach the scorching temperature avoid both.
 6. **Should flashing be named before a vessel that's off the boil?** With the feed at 95 °C and a target of 19, C → B → A is told that "the sauce wouldn't come to the boil in A". That sounds like too little heat, but there's too much: on entering C, the feed flashes off about 7.7% of itself, and only 5.3% has to go. Just the two orders that start at A are told so.
 7. **Should a small drop in pressure count as needing a pump?** Any drop is taken to move the sauce, since the model has no losses. At 1,000 kg/h, A → B → C needs no pumps, with only 4.7 kPa between A and B. That would lift the sauce less than half a meter.
+
+## What the owner decided
+Gaps 4, 5 and 6 were faults, and have been fixed. Gaps 1, 2, 3 and 7 stay as they are, as limits in README.md. The open question on `--margin` is now rule 20 in NOTES.md.

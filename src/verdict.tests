@@ -292,6 +292,11 @@ test "a vessel off the boil comes before scorching, however hot the steam that's
   balance = balances.solve(plant, order) else panic("there's a solution")
   expect balance.steam_temperature > 120.0 and balance.stages[0].sauce_temperature() > 80.0
   expect try_order(plant, order) == :rejected(:does_not_boil(2))
+
+  // It comes before a short table too.
+  plant.steam_supply_c = 70.0
+  plant.sauce.heat_transfer_w_m2_k = measured_between(plant.sauce.heat_transfer_w_m2_k, 40.0, 70.0)
+  expect try_order(plant, order) == :rejected(:does_not_boil(2))
 }
 
 // The heat that the feed gives up and the heat that boiling takes are both infinite.

@@ -1,5 +1,7 @@
 import random
-import ./samples { between, kicap, order_of, random_order, random_plant, random_stepped_plant }
+import ./samples {
+  barely_thickened, between, kicap, order_of, random_order, random_plant, random_stepped_plant,
+}
 
 test "the example's orders are limited by the steam supply, or by scorching" {
   expect most_feed(kicap(), order_of([2, 1, 0]))
@@ -9,9 +11,7 @@ test "the example's orders are limited by the steam supply, or by scorching" {
 }
 
 test "an order that's off the boil at the file's rate can have a faster most feed" {
-  var plant = kicap()
-  plant.feed.temperature_c = 10.0
-  plant.target_brix = 20.0
+  plant = barely_thickened(10.0, 20.0)
   expect verdict.try_order(plant, order_of([2, 0, 1])) is :rejected(:does_not_boil(_))
   expect most_feed(plant, order_of([2, 0, 1]))?.rate_kg_h == 42_892.0
   expect most_feed(plant, order_of([2, 1, 0])) is none

@@ -1,7 +1,7 @@
 // These tests run the real main on a simulated machine.
 import json
 import server/scenarios { CommandResult, run_command }
-import ./samples { kicap, kicap_file, measured_between }
+import ./samples { barely_thickened, kicap, kicap_file, measured_between, with_column }
 import ./sauce_table { Row, SauceTable }
 
 const kicap_report: Str = embed "../examples/kicap.txt"
@@ -135,12 +135,7 @@ test "if a vessel is beyond a short table, hotter steam is said to be a guess" w
 
 test "with the table measured further, it's told if hotter steam would work" with scenarios {
   var plant = kicap_with_short_rises()
-  rises = plant.sauce.boiling_point_rise_c
-  plant.sauce.boiling_point_rise_c = SauceTable {
-    temperatures_c: rises.temperatures_c + [130.0],
-    rows: rises.rows.map(row => Row { ..row, values: row.values + [row.values[1] * 1.4] }),
-  }
-
+  plant.sauce.boiling_point_rise_c = with_column(plant.sauce.boiling_point_rise_c, 130.0, 1.4)
   var reasons: List<Text> =
     List.filled(6, "it needs steam above the supply's 70 °C, which would scorch the sauce")
   reasons[3] = "it needs steam at 111.4 °C, above the supply's 70 °C"
@@ -165,9 +160,7 @@ test "steam that's beyond a short table doesn't count" with scenarios {
 }
 
 test "a vessel off the boil is the reason, though the steam is too cool as well" with scenarios {
-  var plant = kicap()
-  plant.feed.temperature_c = 5.0
-  plant.target_brix = 19.0
+  var plant = barely_thickened(5.0, 19.0)
   plant.steam_supply_c = 52.0
   reasons = ["54.4", "54.5"].map(
     needed => "it needs steam at {needed} °C, above the supply's 52 °C"
@@ -264,10 +257,8 @@ test "each other rejection is explained, and small flows get more places" with s
 }
 
 test "a feed that flashes past the target is explained" with scenarios {
-  var plant = kicap()
+  var plant = barely_thickened(90.0, 18.5)
   plant.vessels.truncate(1)
-  plant.feed.temperature_c = 90.0
-  plant.target_brix = 18.5
   stdout = """
     Vapor chain: steam → A → condenser
     Tried 1 order: 0 usable, 1 flashing past the target.
@@ -281,14 +272,6 @@ test "a feed that flashes past the target is explained" with scenarios {
   with_tool(() => {
     expect run_command("-", input: json.encode(plant)) == CommandResult { exit_code: 1, stdout }
   })
-}
-
-// The example, with a feed that's only thickened a little.
-fn barely_thickened(feed_c: F64, target_brix: F64) -> plants.Plant {
-  var plant = kicap()
-  plant.feed.temperature_c = feed_c
-  plant.target_brix = target_brix
-  plant
 }
 
 const flashes: Text = "the feed's own heat boils off too much, even with no steam"
@@ -424,9 +407,7 @@ test "with boiler steam, scorching limits every order" with scenarios {
 }
 
 test "an order that's off the boil at the file's rate may run faster" with scenarios {
-  var plant = kicap()
-  plant.feed.temperature_c = 10.0
-  plant.target_brix = 20.0
+  plant = barely_thickened(10.0, 20.0)
   stdout = """
     Vapor chain: steam → A → B → C → condenser
     Tried 6 orders: 5 usable at some feed rate, 1 leaving a vessel off the boil.
@@ -710,9 +691,7 @@ test "a margin is taken off a most feed at the end of the search too" with scena
 }
 
 test "a margin leaves the rejected orders as they are" with scenarios {
-  var plant = kicap()
-  plant.feed.temperature_c = 10.0
-  plant.target_brix = 19.0
+  plant = barely_thickened(10.0, 19.0)
   stdout = """
     Vapor chain: steam → A → B → C → condenser
     Tried 6 orders: 2 usable at some feed rate, 4 leaving a vessel off the boil.
@@ -754,9 +733,7 @@ test "a margin is a whole percentage from 1 to 50, and is only for --capacity" w
 }
 
 test "an order that doesn't run with the margin keeps its rank, but isn't offered" with scenarios {
-  var plant = kicap()
-  plant.feed.temperature_c = 10.0
-  plant.target_brix = 20.0
+  plant = barely_thickened(10.0, 20.0)
   stdout = """
     Vapor chain: steam → A → B → C → condenser
     Tried 6 orders: 5 usable at some feed rate, 1 leaving a vessel off the boil.

@@ -1,4 +1,4 @@
-import ./samples { kicap }
+import ./samples { barely_thickened, kicap }
 
 fn ranked_by_most_feed(plant: Plant) -> List<Ranked> {
   comparison.compare(plant, 24, :most_feed).ranked
@@ -17,9 +17,7 @@ test "with a margin, an order is solved again at the slower rate" {
 }
 
 test "a margin can take a vessel off the boil" {
-  var plant = kicap()
-  plant.feed.temperature_c = 10.0
-  plant.target_brix = 20.0
+  plant = barely_thickened(10.0, 20.0)
   entry = ranked_by_most_feed(plant)[4]
   expect entry.order.vessels == [2, 0, 1] and entry.rate_kg_h == 42_892.0
   expect run_of(plant, entry, 10) is :usable(_)

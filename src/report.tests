@@ -3,8 +3,8 @@ import json
 import random
 import ./balance as balances { Balance }
 import ./samples {
-  between, by_brix, kicap, measured_between, order_of, random_order, random_plant, stepped_transfer,
-  vessels_of,
+  barely_thickened, between, by_brix, kicap, measured_between, order_of, random_order, random_plant,
+  stepped_transfer, vessels_of,
 }
 import ./water
 
@@ -210,10 +210,8 @@ fn margin_plant_for(seed: Int) -> Plant {
   if seed % 3 != 0 { return plant_for(seed) }
 
   var rng = random.new(u64(seed))
-  var plant = kicap()
+  var plant = barely_thickened(10.0, between(edit rng, 19.98, 20.05))
   plant.vessels = vessels_of([40.0, 45.0, 35.0])
-  plant.feed.temperature_c = 10.0
-  plant.target_brix = between(edit rng, 19.98, 20.05)
   plant
 }
 

@@ -8,6 +8,14 @@ pub const kicap_file: Str = embed "../examples/kicap.json"
 
 pub fn kicap() -> Plant { plants.parse(kicap_file) }
 
+// The example, with a feed that's only thickened a little.
+pub fn barely_thickened(feed_c: F64, target_brix: F64) -> Plant {
+  var plant = kicap()
+  plant.feed.temperature_c = feed_c
+  plant.target_brix = target_brix
+  plant
+}
+
 pub fn order_of(vessels: [Int]) -> Order {
   var order = Order.forward(vessels.size)
   while order.vessels != vessels {
@@ -30,6 +38,15 @@ pub fn measured_between(whole: SauceTable, low: F64, high: F64) -> SauceTable {
       brix: row.brix,
       values: [whole.at(row.brix, low), whole.at(row.brix, high)],
     }),
+  }
+}
+
+// A table with one more column, whose values are `factor` times those of the one before.
+pub fn with_column(measured: SauceTable, temperature: F64, factor: F64) -> SauceTable {
+  last = measured.temperatures_c.size - 1
+  SauceTable {
+    temperatures_c: measured.temperatures_c + [temperature],
+    rows: measured.rows.map(row => Row { ..row, values: row.values + [row.values[last] * factor] }),
   }
 }
 

@@ -1,8 +1,8 @@
 import random
 import ./samples {
-  between, by_brix, kicap, measured_between, order_of, random_order, random_plant, vessels_of,
+  barely_thickened, between, by_brix, kicap, measured_between, order_of, random_order, random_plant,
+  vessels_of, with_column,
 }
-import ./sauce_table { Row }
 import ./water
 
 // The example, with a sauce that can stand the forward order.
@@ -162,11 +162,7 @@ test "steam that's beyond a table is named only if that table reaches scorching"
   if each(false, true) {  // Make the rise table the one that ends there.
     edit sauce = plant.sauce
     sauce.boiling_point_rise_c = measured_between(sauce.boiling_point_rise_c, 40.0, 130.0)
-    transfer = sauce.heat_transfer_w_m2_k
-    sauce.heat_transfer_w_m2_k = SauceTable {
-      temperatures_c: transfer.temperatures_c + [200.0],
-      rows: transfer.rows.map(row => Row { ..row, values: row.values + [row.values[1]] }),
-    }
+    sauce.heat_transfer_w_m2_k = with_column(sauce.heat_transfer_w_m2_k, 200.0, 1.0)
   }
 
   plant.sauce.scorching_c = 130.0
@@ -208,11 +204,10 @@ test "a table is only blamed if it stops below both a vessel and the scorching t
 
 // A short table as it might turn out if it were measured on, as far as the scorching temperature.
 fn measured_further(short: SauceTable, scorching_c: F64, factor: F64) -> SauceTable {
-  if short.covers_temperature(scorching_c) { return short }
-
-  SauceTable {
-    temperatures_c: short.temperatures_c + [scorching_c],
-    rows: short.rows.map(row => Row { ..row, values: row.values + [row.values[1] * factor] }),
+  if short.covers_temperature(scorching_c) {
+    short
+  } else {
+    with_column(short, scorching_c, factor)
   }
 }
 
@@ -271,10 +266,8 @@ test "a hot feed can flash past the target with no steam" {
 }
 
 test "flashing comes before hotter steam, but after a scorching feed" {
-  var plant = kicap()
+  var plant = barely_thickened(90.0, 18.5)
   plant.vessels = vessels_of([40.0, 1.0])
-  plant.feed.temperature_c = 90.0
-  plant.target_brix = 18.5
   plant.steam_supply_c = each(50.0, 120.0)
   balance = balances.solve(plant, Order.forward(2)) else panic("there's a solution")
   expect balance.steam_temperature > 50.0

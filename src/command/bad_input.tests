@@ -30,6 +30,21 @@ test "a table that ends below both the supply and scorching is refused" with sce
   })
 }
 
+test "an idle vessel can't share a name, even with a space after it" with scenarios {
+  with_tool(() => {
+    expect run_command("-", input: kicap_file.replace(`"spare"`, `"A "`))
+      == refused("two vessels are named A ")
+  })
+}
+
+test "a plant with no working vessel is refused with --capacity too" with scenarios {
+  var plant = kicap()
+  for edit vessel in plant.vessels { vessel.working = false }
+  with_tool(() => {
+    expect run_capacity(plant, "") == refused("there is no working vessel")
+  })
+}
+
 test "a rate above 10,000,000 kg/h is refused, but only with --capacity" with scenarios {
   plant = kicap().fed_at(each(10_000_001.0, 10_000_000.5, 1e308))
   with_tool(() => {

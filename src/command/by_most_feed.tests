@@ -258,3 +258,27 @@ test "a scorching feed has no most feed" with scenarios {
     expect run_capacity(plant, "--top 1") == CommandResult { exit_code: 1, stdout }
   })
 }
+
+test "an order can be limited by the steam and by scorching at once" with scenarios {
+  var plant = kicap()
+  plant.steam_supply_c = 108.0
+  stdout = """
+    Vapor chain: steam → A → B → C → condenser
+    Tried 6 orders: 6 usable at some feed rate.
+
+    Ranked by most feed
+    Rank  Sauce order  Most feed  Product   Steam  Steam at  Economy  Hottest sauce  Limited by           Extra pumps
+                            kg/h     kg/h    kg/h        °C    kg/kg             °C
+       1  C → A → B       5369.0   1610.7  1599.5     108.0     2.35           95.0  steam and scorching  C → A
+       2  A → C → B       5307.0   1592.1  1823.2     107.9     2.04           95.0  scorching in A       C → B
+       3  C → B → A       5123.0   1536.9  1444.2     108.0     2.48           82.0  steam supply         C → B, B → A
+       4  B → C → A       5002.0   1500.6  1507.2     108.0     2.32           80.4  steam supply         C → A
+       5  B → A → C       4914.0   1474.2  1495.1     107.6     2.30           95.0  scorching in A       B → A
+       6  A → B → C       4457.0   1337.1  1480.7     105.5     2.11           95.0  scorching in A       none
+
+    """
+
+  with_tool(() => {
+    expect run_capacity(plant, "--brief") == CommandResult { stdout }
+  })
+}

@@ -250,3 +250,25 @@ test "with a hot feed, an order that needs some steam is still off the boil" wit
       == all_rejected("2 leaving a vessel off the boil, 4 flashing past the target", reasons)
   })
 }
+
+test "orders of one plant can each have their own reason" with scenarios {
+  stdout = """
+    Vapor chain: steam → A → B → C → condenser
+    Tried 6 orders: 0 usable, 2 with no temperature difference left, 1 scorching the sauce, 3 needing hotter steam.
+    No usable order was found, so there are no flows to give.
+
+    Rejected
+    A → B → C  it needs steam above the supply's 56.5 °C, which would scorch the sauce
+    A → C → B  boiling point rises of 11.6 °C use up the available 11.5 °C
+    B → A → C  boiling point rises of 11.6 °C use up the available 11.5 °C
+    B → C → A  it needs steam at 108.0 °C, above the supply's 56.5 °C
+    C → A → B  it needs steam at 104.9 °C, above the supply's 56.5 °C
+    C → B → A  it needs steam at 107.0 °C, above the supply's 56.5 °C
+
+    """
+
+  with_tool(() => {
+    expect run_command("-", input: kicap_file.replace(": 120", ": 56.5"))
+      == CommandResult { exit_code: 1, stdout }
+  })
+}

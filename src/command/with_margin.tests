@@ -187,3 +187,66 @@ test "an order that only runs between two trial rates gets its margin" with scen
       == CommandResult { stdout }
   })
 }
+
+test "the sheets keep their ranks around an order that doesn't run" with scenarios {
+  plant = barely_thickened(95.0, 20.0)
+  stdout = """
+    Vapor chain: steam → A → B → C → condenser
+    Tried 6 orders: 5 usable at some feed rate, 1 flashing past the target.
+
+    Ranked by most feed, with a margin of 32%
+    Rank  Sauce order  Most feed    Run at   Product   Steam  Steam at  Economy  Hottest sauce  Limited by      Extra pumps
+                            kg/h      kg/h      kg/h    kg/h        °C    kg/kg             °C
+       1  B → A → C     335235.0  227959.0  205163.1  1699.4     101.5    13.41           95.0  steam supply    B → A
+       2  A → B → C     229129.0      none         -       -         -        -              -  scorching in A  -
+       3  A → C → B     227126.0  154445.0  139000.5  1905.1     101.0     8.11           95.0  steam supply    C → B
+    … and 2 more, which a larger --top shows.
+
+    Not usable with this margin
+    A → B → C  at 155807.0 kg/h, the feed's own heat boils off too much, even with no steam
+
+    Rejected at every rate tried, with the reasons at 5000.0 kg/h
+    B → C → A  the feed's own heat boils off too much, even with no steam
+
+    Rank 1: B → A → C, fed 227959.0 kg/h, with 1699.4 kg/h of steam
+    Vessel  Heated at  Sauce at  Pressure  Rise        In    Vapor       Out    Out    Duty
+                   °C        °C   kPa abs    °C      kg/h     kg/h      kg/h  °Brix      kW
+    B            88.5      86.2      57.8   1.3  227959.0   3646.9  224312.1   18.3   230.6
+    A           101.5      89.8      66.3   1.3  224312.1    362.7  223949.4   18.3  1063.4
+    C            85.0      46.4       9.6   1.4  223949.4  18786.3  205163.1   20.0  2328.0
+    Extra pump: B → A, against 8.5 kPa
+
+    Rank 3: A → C → B, fed 154445.0 kg/h, with 1905.1 kg/h of steam
+    Vessel  Heated at  Sauce at  Pressure  Rise        In    Vapor       Out    Out    Duty
+                   °C        °C   kPa abs    °C      kg/h     kg/h      kg/h  °Brix      kW
+    A           101.0      87.8      61.4   1.3  154445.0   3709.6  150735.4   18.4  1192.8
+    C            56.9      46.4       9.6   1.4  150735.4  10765.9  139969.6   19.9   637.3
+    B            86.5      58.3      17.3   1.4  139969.6    969.1  139000.5   20.0  2363.9
+    Extra pump: C → B, against 7.7 kPa
+
+    """
+
+  with_tool(() => {
+    expect run_capacity(plant, "--margin 32 --top 3") == CommandResult { stdout }
+  })
+}
+
+test "with no order ranked, the report doesn't mention the margin" with scenarios {
+  var plant = kicap()
+  plant.feed.temperature_c = 96.0
+  stdout = """
+    Vapor chain: steam → A → B → C → condenser
+    Tried 6 orders: 0 usable at some feed rate, 6 scorching the sauce.
+    No usable order was found, so there are no flows to give.
+
+    Rejected at every rate tried, with the reasons at 5000.0 kg/h
+    A → B → C  the sauce is fed at 96 °C, and scorches above 95 °C
+    A → C → B  the sauce is fed at 96 °C, and scorches above 95 °C
+    … and 4 more, which a larger --top shows.
+
+    """
+
+  with_tool(() => {
+    expect run_capacity(plant, "--margin 10 --top 2") == CommandResult { exit_code: 1, stdout }
+  })
+}

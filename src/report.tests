@@ -1,12 +1,18 @@
 // Reads back the reports of random plants, and checks every figure that's printed.
 import json
 import random
-import ./balance as balances { Balance }
+import ./balance as balances
+import ./page/plain_report {
+  arrangements, kinds, names_of, plain_entry, plain_ranking, plain_rate_to_run_at, plain_reason,
+  reason_for,
+}
+import ./page/reader { read_line, section }
+import ./page/sheet_audit { audit_sheet }
+import ./page/spans { read_figure }
 import ./samples {
   barely_thickened, between, by_brix, kicap, measured_between, order_of, random_order, random_plant,
   stepped_transfer, vessels_of,
 }
-import ./water
 
 // Some of these are bench-sized, and so are printed with more places. A few have six vessels.
 fn plant_for(seed: Int) -> Plant {
@@ -14,47 +20,37 @@ fn plant_for(seed: Int) -> Plant {
   random_plant(edit rng, if seed % 100 == 0 { 6 } else { 1 + seed % 4 })
 }
 
-// The cells on each line of the section that starts with `heading`, from the heading on.
-fn section(report: Str, heading: Str) -> List<List<Text>> {
-  found = report.split_text("\n\n").first_where(part => part.starts_with(heading)) else return []
-  found.lines().map(line => cells_of(line))
+// A third of these barely thicken a cold feed, in the narrow range where one order only boils in
+// its first vessel if it's fed fast.
+fn margin_plant_for(seed: Int) -> Plant {
+  if seed % 3 != 0 { return plant_for(seed) }
+
+  var rng = random.new(u64(seed))
+  var plant = barely_thickened(10.0, between(edit rng, 19.98, 20.05))
+  plant.vessels = vessels_of([40.0, 45.0, 35.0])
+  plant
 }
 
-fn cells_of(line: Str) -> List<Text> {
-  var cells = List<Text>()
-  for cell in line.split_text("  ") {
-    if not cell.is_blank() { cells.push(cell.trim()) }
-  }
-
-  cells
+// A plant with room to spare but for its rises, which some orders can afford and others can't.
+fn marginal_plant_for(seed: Int) -> Plant {
+  var plant = plant_for(seed)
+  for edit vessel in plant.vessels { vessel.area_m2 *= 1000.0 }
+  forward = balances.solve(plant, Order.forward(plant.vessels.size)) else panic("it has a solution")
+  plant.steam_supply_c = plant.condenser_c + forward.total_rise()
+  plant
 }
 
-// Every order of some vessels, in dictionary order. This doesn't use `Order.advance`.
-fn arrangements(vessels: [Int]) -> List<List<Int>> {
-  if vessels.is_empty() { return [[]] }
-
-  var found = List<List<Int>>()
-  for first in vessels {
-    for rest in arrangements(vessels.filter(vessel => vessel != first)) {
-      found.push([first] + rest)
-    }
-  }
-
-  found
+// The ordinary report on a plant, after a printed rate has been typed into its file.
+fn report_at(take plant: Plant, rate_kg_h: Str) -> Text {
+  plant.feed.rate_kg_h = json.decode<F64>(rate_kg_h)
+  write(plant, comparison.compare(plant, 24))
 }
 
-fn plain_ranking(plant: Plant) -> List<(List<Int>, Balance)> {
-  var usable = List<(List<Int>, Balance)>()
-  for vessels in arrangements(List.filled_by(plant.vessels.size, vessel => vessel)) {
-    if verdict.try_order(plant, order_of(vessels)) is :usable(balance) {
-      usable.push((vessels, balance))
-    }
-  }
-
-  usable.sorted_by(entry => entry.1.steam)
+fn announces_rises(plant: Plant) -> Bool {
+  report = write(plant, comparison.compare(plant, 24))
+  report.contains("Boiling point rises use up the available temperature difference")
+    and not report.contains("kg/h")
 }
-
-fn names_of(vessels: [Int]) -> Text { vessels.map(vessel => "V{vessel + 1}").join(" → ") }
 
 test "each figure is printed beside its own order and vessel" {
   var sheet_count = 0
@@ -86,80 +82,6 @@ test "each figure is printed beside its own order and vessel" {
   }
 
   expect sheet_count > 500
-}
-
-// An order's row in the ranking, and the cells of its sheet.
-fn plain_entry(
-  plant: Plant,
-  rank: Int,
-  vessels: [Int],
-  balance: Balance,
-) -> (List<Text>, List<List<Text>>) {
-  places = if plant.feed.rate_kg_h < 100.0 { 3 } else { 1 }
-  stages = balance.stages
-  condensing = [balance.steam_temperature] + stages.map(stage => stage.vapor_temperature)
-  boiling = stages.map(stage => stage.vapor_temperature + stage.rise)
-  pressures = stages.map(stage => water.boiling_pressure(stage.vapor_temperature))
-  steam = balance.steam.to_fixed(places)
-
-  var sheet: List<List<Text>> = [
-    ["Rank {rank}: {names_of(vessels)}, with {steam} kg/h of steam"],
-    ["Vessel", "Heated at", "Sauce at", "Pressure", "Rise", "In", "Vapor", "Out", "Out", "Duty"],
-    ["°C", "°C", "kPa abs", "°C", "kg/h", "kg/h", "kg/h", "°Brix", "kW"],
-  ]
-
-  for vessel in vessels {
-    stage = stages[vessel]
-    conditions = [condensing[vessel], boiling[vessel], pressures[vessel], stage.rise]
-    flows = [stage.inflow, stage.vapor, stage.inflow - stage.vapor]
-    sheet.push(
-      [names_of([vessel])]
-        + conditions.map(figure => figure.to_fixed(1))
-        + flows.map(figure => figure.to_fixed(places))
-        + [stage.brix.to_fixed(1), stage.duty.to_fixed(places)]
-    )
-  }
-
-  // Pressure falls along the vapor chain, so just the moves back toward the steam need a pump.
-  var moves = List<Text>()
-  for step in 1..vessels.size {
-    (from, to) = (vessels[step - 1], vessels[step])
-    if to < from {
-      lift = (pressures[to] - pressures[from]).to_fixed(1)
-      moves.push(names_of([from, to]))
-      sheet.push(["Extra pump: {names_of([from, to])}, against {lift} kPa"])
-    }
-  }
-
-  hottest = (boiling + [F64(plant.feed.temperature_c)]).max() else panic("there's a feed")
-  row: List<Text> = [
-    "{rank}",
-    names_of(vessels),
-    steam,
-    balance.steam_temperature.to_fixed(1),
-    (stages.sum(stage => stage.vapor) / balance.steam).to_fixed(2),
-    hottest.to_fixed(1),
-    if moves.is_empty() { "none" } else { moves.join(", ") },
-  ]
-
-  (row, sheet)
-}
-
-// The ordinary report on a plant, after a printed rate has been typed into its file.
-fn report_at(take plant: Plant, rate_kg_h: Str) -> Text {
-  plant.feed.rate_kg_h = json.decode<F64>(rate_kg_h)
-  write(plant, comparison.compare(plant, 24))
-}
-
-// Words that the ordinary report's reason has to have, for each kind of limit in these plants.
-fn reason_for(limit: Str) -> Text {
-  if limit.strip_prefix("scorching in ") is some(vessel) { return " in {vessel}, and scorches" }
-  if limit.strip_suffix(" off the boil") is some(vessel) { return "to the boil in {vessel}" }
-  match limit {
-    "steam supply" => "it needs steam a"
-    "steam and scorching" => "which would scorch the sauce"
-    else => panic("none of these plants is limited by {limit}")
-  }
 }
 
 test "a printed most feed runs with the same figures, and one step faster meets its limit" {
@@ -202,28 +124,6 @@ test "a printed most feed runs with the same figures, and one step faster meets 
   }
 
   expect sheet_count > 1000 and kinds_seen.size >= 4
-}
-
-// A third of these barely thicken a cold feed, in the narrow range where one order only boils in
-// its first vessel if it's fed fast.
-fn margin_plant_for(seed: Int) -> Plant {
-  if seed % 3 != 0 { return plant_for(seed) }
-
-  var rng = random.new(u64(seed))
-  var plant = barely_thickened(10.0, between(edit rng, 19.98, 20.05))
-  plant.vessels = vessels_of([40.0, 45.0, 35.0])
-  plant
-}
-
-// This takes the margin off the printed most feed, as the sauce maker did by hand.
-fn plain_rate_to_run_at(plant: Plant, most: Str, margin: Int) -> Text {
-  digits = most.replace(".", "").to_int() else panic("{most} isn't a number")
-  steps = max((digits / 10 * 100 - digits / 10 * margin) / 100, 1)
-  if plant.feed.rate_kg_h < 100.0 {
-    "{steps / 100}.{(steps % 100).zero_pad(2)}0"
-  } else {
-    "{steps}.0"
-  }
 }
 
 test "with a margin, each order keeps its place, and is as the ordinary report has it at its rate" {
@@ -298,41 +198,6 @@ test "each limit has its short name" {
   expect name_limit(kicap(), reason) == name
 }
 
-// The summary's words for each kind of rejection, in the order that it lists them.
-const kinds: List<Text> = [
-  "with no temperature difference left",
-  "scorching the sauce",
-  "needing hotter steam",
-  "leaving a vessel off the boil",
-  "flashing past the target",
-]
-
-// A rejection's place in `kinds`, and something that its line has to say.
-fn plain_reason(reason: Rejection) -> (Int, Text) {
-  match reason {
-    :rises_use_up_difference(some(total)) => (0, "rises of {total.to_fixed(1)} °C use up")
-    :feed_scorches => (1, "is fed at")
-    :scorches(vessel, some(_)) => (1, "°C in {names_of([vessel])}, and scorches")
-    :scorches(vessel, none) => (1, "too hot in {names_of([vessel])}, and scorches")
-    :hotter_steam_scorches => (1, "which would scorch the sauce")
-    :steam_too_cool(some(_)) => (2, "needs steam at")
-    :steam_too_cool(none) => (2, "needs steam above")
-    :does_not_boil(vessel) => (3, "to the boil in {names_of([vessel])}")
-    :flashes_past_target => (4, "boils off too much")
-    :beyond_tables => panic("these plants have no short table")
-    :unsolved | :rises_use_up_difference(none) => panic("these plants can all be solved")
-  }
-}
-
-// A plant with room to spare but for its rises, which some orders can afford and others can't.
-fn marginal_plant_for(seed: Int) -> Plant {
-  var plant = plant_for(seed)
-  for edit vessel in plant.vessels { vessel.area_m2 *= 1000.0 }
-  forward = balances.solve(plant, Order.forward(plant.vessels.size)) else panic("it has a solution")
-  plant.steam_supply_c = plant.condenser_c + forward.total_rise()
-  plant
-}
-
 test "each rejected order is counted under its own reason, and listed with it" {
   var kinds_seen = Set<Int>(), partly_used_up = 0
   for seed in 0..1000 {
@@ -404,115 +269,6 @@ test "no sauce temperature is printed from beyond either table" {
   expect printed_count > 500 and beyond_count > 500
 }
 
-// The range of values that a printed figure may stand for, or that follows from several figures.
-type Span { low: F64, high: F64 }
-
-fn read_figure(cell: Str) -> Span {
-  value = cell.to_float() else panic("{cell} isn't a number")
-  (_, places) = cell.cut('.')
-  half = 0.5 / 10.0.powi((places else "").size)
-  Span { low: value - half, high: value + half }
-}
-
-fn exactly(value: F64) -> Span { Span { low: value, high: value } }
-fn Span.plus(self, other: Span) -> Span { Span { low: @low + other.low, high: @high + other.high } }
-fn Span.minus(self, other: Span) -> Span { @plus(Span { low: -other.high, high: -other.low }) }
-
-fn Span.times(self, other: Span) -> Span {
-  corners = [@low * other.low, @low * other.high, @high * other.low, @high * other.high].sorted()
-  Span { low: corners[0], high: corners[3] }
-}
-
-fn Span.meets(self, other: Span) -> Bool { @low <= other.high and other.low <= @high }
-
-// A vessel's line of a sheet.
-type Line {
-  heated_at: Span,
-  sauce_at: Span,
-  rise: Span,
-  inflow: Span,
-  vapor: Span,
-  outflow: Span,
-  brix: Span,
-  duty: Span,
-}
-
-fn read_line(cells: [Text]) -> Line {
-  [heated_at, sauce_at, _, rise, inflow, vapor, outflow, brix, duty] =
-    cells[1..].map(cell => read_figure(cell)) else panic("a vessel has nine figures")
-  Line { heated_at, sauce_at, rise, inflow, vapor, outflow, brix, duty }
-}
-
-// The kJ that a kilogram of vapor gives up. Hotter water takes less heat to boil.
-fn heat_given(condenses_at: Span, superheat: Span) -> Span {
-  Span {
-    low: water.latent_heat(condenses_at.high),
-    high: water.latent_heat(condenses_at.low),
-  }.plus(superheat.times(exactly(1.884)))
-}
-
-// The kJ/h in a stream of sauce, above 0 °C.
-fn heat_in_sauce(plant: Plant, flow: Span, temperature: Span) -> Span {
-  solids = plant.feed.rate_kg_h * plant.feed.brix / 100.0
-  flow.times(exactly(4.19))
-    .plus(exactly(solids * (plant.sauce.solids_specific_heat_kj_kg_k - 4.19)))
-    .times(temperature)
-}
-
-// Checks a sheet as its reader could, from just the page and the plant file.
-fn audit_sheet(plant: Plant, sheet: [List<Text>]) {
-  rows = sheet[3..3 + plant.vessels.size]
-  lines = Map.of(rows, cells => (cells[0], read_line(cells)))
-  expect plant.vessels.all(vessel => lines.has(vessel.name))
-
-  feed = plant.feed
-  var flow = exactly(feed.rate_kg_h), temperature = exactly(feed.temperature_c)
-  for cells in rows {
-    line = lines[cells[0]]
-    expect line.inflow.meets(flow) and line.inflow.meets(line.vapor.plus(line.outflow))
-    expect line.outflow.times(line.brix).meets(exactly(feed.rate_kg_h * feed.brix))
-    expect line.sauce_at.low <= plant.sauce.scorching_c
-
-    condenses_at = line.sauce_at.minus(line.rise)
-    in_vapor = heat_given(condenses_at, line.rise).plus(condenses_at.times(exactly(4.19)))
-    taken = heat_in_sauce(plant, line.outflow, line.sauce_at)
-      .plus(line.vapor.times(in_vapor))
-      .minus(heat_in_sauce(plant, line.inflow, temperature))
-    expect taken.meets(line.duty.times(exactly(3600.0)))
-
-    flow = line.outflow
-    temperature = line.sauce_at
-  }
-
-  expect read_line(rows[rows.size - 1]).brix.meets(exactly(plant.target_brix))
-
-  words = sheet[0][0].words().list()
-  var heating = read_figure(words[words.size - 4]), superheat = exactly(0.0)
-  var heated_at = Span { low: 0.0, high: plant.steam_supply_c }
-  for vessel in plant.vessels {
-    line = lines[vessel.name]
-    given = heating.times(heat_given(line.heated_at, superheat))
-    expect line.heated_at.meets(heated_at)
-    expect given.meets(line.duty.times(exactly(3600.0)))
-
-    // These sauces pass heat worse as they thicken, and better as they warm.
-    coefficients = plant.sauce.heat_transfer_w_m2_k
-    coefficient = Span {
-      low: coefficients.at(line.brix.high, line.sauce_at.low),
-      high: coefficients.at(line.brix.low, line.sauce_at.high),
-    }
-
-    passed = coefficient.times(line.heated_at.minus(line.sauce_at))
-    expect passed.times(exactly(vessel.area_m2 / 1000.0)).meets(line.duty)
-
-    heating = line.vapor
-    superheat = line.rise
-    heated_at = line.sauce_at.minus(line.rise)
-  }
-
-  expect heated_at.meets(exactly(plant.condenser_c))
-}
-
 test "the printed figures add up, to within their rounding" {
   var sheet_count = 0
   for seed in 400..800 {
@@ -525,12 +281,6 @@ test "the printed figures add up, to within their rounding" {
   }
 
   expect sheet_count > 1000
-}
-
-fn announces_rises(plant: Plant) -> Bool {
-  report = write(plant, comparison.compare(plant, 24))
-  report.contains("Boiling point rises use up the available temperature difference")
-    and not report.contains("kg/h")
 }
 
 // Here the rises are too much even for the thinnest and coolest sauce, which takes no solver to

@@ -46,6 +46,35 @@ fn report_at(take plant: Plant, rate_kg_h: Str) -> Text {
   write(plant, comparison.compare(plant, 24))
 }
 
+// Checks a row of a ranking by most feed, and its sheet, against the ordinary report at the rate
+// that their figures are for.
+fn expect_as_in_ordinary(
+  plant: Plant,
+  row: [Text],
+  sheet: [List<Text>],
+  rate_kg_h: Str,
+  ordinary: Str,
+) {
+  (rank, order) = (row[0], row[1])
+  [product, steam, steam_at, economy, hottest, _, pump_places] =
+    row.last_items(7) else panic("a row has seven cells from its product on")
+  expect sheet[0][0] == "Rank {rank}: {order}, fed {rate_kg_h} kg/h, with {steam} kg/h of steam"
+  expect read_figure(product).meets(read_line(sheet[2 + plant.vessels.size]).outflow)
+
+  fed = plant.fed_at(json.decode<F64>(rate_kg_h))
+  audit_sheet(fed, sheet)
+
+  same = section(ordinary, "Ranked by steam use").first_where(cells => cells.get(1) == order)
+    else panic("{order} isn't usable at {rate_kg_h}")
+  expect same[3..] == [steam_at, economy, hottest, pump_places]
+  expect read_figure(same[2]).meets(read_figure(steam))
+
+  has_same_places = (plant.feed.rate_kg_h < 100.0) == (fed.feed.rate_kg_h < 100.0)
+  if has_same_places {
+    expect same[2] == steam and section(ordinary, "Rank {same[0]}: ")[1..] == sheet[1..]
+  }
+}
+
 fn announces_rises(plant: Plant) -> Bool {
   report = write(plant, comparison.compare(plant, 24))
   report.contains("Boiling point rises use up the available temperature difference")
@@ -93,29 +122,17 @@ test "a printed most feed runs with the same figures, and one step faster meets 
     is_bench_sized = plant.feed.rate_kg_h < 100.0
     report = write(plant, comparison.compare(plant, 24, :most_feed))
     for rank in 1..=report.count("kg/h of steam") {
-      [_, order, most, product, steam, steam_at, economy, hottest, limit, pump_places] =
-        section(report, "Ranked by most feed")[2 + rank] else panic("a row has ten cells")
+      row = section(report, "Ranked by most feed")[2 + rank]
+      [_, order, most, _, _, _, _, _, limit, _] = row else panic("a row has ten cells")
       sheet = section(report, "Rank {rank}: ")
-      expect sheet[0][0] == "Rank {rank}: {order}, fed {most} kg/h, with {steam} kg/h of steam"
-      expect read_figure(product).meets(read_line(sheet[2 + plant.vessels.size]).outflow)
-
-      rate_kg_h = json.decode<F64>(most)
-      audit_sheet(plant.fed_at(rate_kg_h), sheet)
+      expect row[0] == "{rank}"
+      expect_as_in_ordinary(plant, row, sheet, most, report_at(plant, most))
       sheet_count += 1
-
-      ordinary = report_at(plant, most)
-      row = section(ordinary, "Ranked by steam use").first_where(cells => cells.get(1) == order)
-        else panic("{order} isn't usable at {most}")
-      expect row[3..] == [steam_at, economy, hottest, pump_places]
-      expect read_figure(row[2]).meets(read_figure(steam))
-      if is_bench_sized == (rate_kg_h < 100.0) {  // Otherwise they have different places.
-        expect row[2] == steam and section(ordinary, "Rank {row[0]}: ")[1..] == sheet[1..]
-      }
 
       kinds_seen.add(limit.trim_chars(ascii_set("V1234")))
       if limit == "end of search" { continue }
 
-      faster = (rate_kg_h + if is_bench_sized { 0.01 } else { 1.0 }).to_fixed(2)
+      faster = (json.decode<F64>(most) + if is_bench_sized { 0.01 } else { 1.0 }).to_fixed(2)
       reason = section(report_at(plant, faster), "Rejected").first_where(cells => cells[0] == order)
         else panic("{order} is usable at {faster}")
       expect reason[1].contains(reason_for(limit))
@@ -147,8 +164,7 @@ test "with a margin, each order keeps its place, and is as the ordinary report h
       (row, plain_row) = (rows[2 + rank], plain_rows[2 + rank])
       expect row[..3] == plain_row[..3] and row[9] == plain_row[8]
 
-      [_, order, most, run_at, product, steam, steam_at, economy, hottest, limit, pump_places] =
-        row else panic("a row has eleven cells")
+      [_, order, most, run_at, _, _, _, _, _, limit, _] = row else panic("a row has eleven cells")
       slower = plain_rate_to_run_at(plant, most, margin)
       ordinary = report_at(plant, slower)
       sheet = section(report, "Rank {rank}: ")
@@ -158,21 +174,9 @@ test "with a margin, each order keeps its place, and is as the ordinary report h
         continue
       }
 
-      expect run_at == slower
-      expect sheet[0][0] == "Rank {rank}: {order}, fed {run_at} kg/h, with {steam} kg/h of steam"
-      expect read_figure(product).meets(read_line(sheet[2 + plant.vessels.size]).outflow)
-
-      fed = plant.fed_at(json.decode<F64>(run_at))
-      audit_sheet(fed, sheet)
+      expect row[0] == "{rank}" and run_at == slower
+      expect_as_in_ordinary(plant, row, sheet, run_at, ordinary)
       sheet_count += 1
-
-      same = section(ordinary, "Ranked by steam use").first_where(cells => cells.get(1) == order)
-        else panic("{order} isn't listed at {run_at}")
-      expect same[3..] == [steam_at, economy, hottest, pump_places]
-      expect read_figure(same[2]).meets(read_figure(steam))
-      if fed.is_bench_sized() == plant.is_bench_sized() {  // Otherwise they have different places.
-        expect same[2] == steam and section(ordinary, "Rank {same[0]}: ")[1..] == sheet[1..]
-      }
     }
 
     unusable_count += unusable.size

@@ -81,6 +81,7 @@ spec fn spans_job(file: Plant, measured: SauceTable) -> Bool {
       or reaches(measured, file.sauce.scorching_c))
 }
 
+// Whether the table goes up to this temperature. One that has no temperatures holds at any.
 pub spec fn reaches(measured: SauceTable, temperature: F64) -> Bool {
   if measured.temperatures_c.last() is some(highest) { temperature <= highest } else { true }
 }

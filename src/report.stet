@@ -321,16 +321,16 @@ fn explain(plant: Plant, reason: Rejection) -> Text {
       "boiling point rises of {total.to_fixed(1)} °C use up {available}"
     :rises_use_up_difference(none) => "boiling point rises use up {available}"
     :feed_scorches => "the sauce is fed at {plant.feed.temperature_c} °C, {scorching}"
+    :flashes_past_target => "the feed's own heat boils off too much, even with no steam"
+    :does_not_boil(vessel) => "the sauce wouldn't come to the boil in {plant.vessels[vessel].name}"
+    :beyond_tables =>
+      "it needs steam above {supply}, and the tables stop too soon to tell if that would work"
+    :hotter_steam_scorches => "it needs steam above {supply}, which would scorch the sauce"
     :scorches(vessel, some(reached)) =>
       "the sauce reaches {reached.to_fixed(1)} °C in {plant.vessels[vessel].name}, {scorching}"
     :scorches(vessel, none) => "the sauce gets too hot in {plant.vessels[vessel].name}, {scorching}"
-    :hotter_steam_scorches => "it needs steam above {supply}, which would scorch the sauce"
     :steam_too_cool(some(needed)) => "it needs steam at {needed.to_fixed(1)} °C, above {supply}"
     :steam_too_cool(none) => "it needs steam above {supply}"
-    :beyond_tables =>
-      "it needs steam above {supply}, and the tables stop too soon to tell if that would work"
-    :does_not_boil(vessel) => "the sauce wouldn't come to the boil in {plant.vessels[vessel].name}"
-    :flashes_past_target => "the feed's own heat boils off too much, even with no steam"
     :unsolved => "the solver found no balance, so it isn't known whether this order works"
   }
 }

@@ -3,33 +3,35 @@ import ./audit
 import ./balance as balances { Balance }
 import ./orders { Order }
 import ./plant as plants { Plant, reaches }
-import ./sauce_table { SauceTable }
+import ./table_reach { is_beyond_short_table, is_within_tables }
 
-// Why an order isn't ranked. None of these holds a flow, so none can be printed for such an order.
-// Their temperatures are rounded up, as they're printed.
+// Why an order isn't ranked. It gets the first of these that applies. None of them holds a flow, so
+// none can be printed for such an order. The temperatures of the sauce and the steam are rounded
+// up, as they're printed.
 pub type Rejection =
   | rises_use_up_difference(total_rise: F64?)
   | feed_scorches
-  | does_not_boil(vessel: Int)
   | flashes_past_target
-  | hotter_steam_scorches
+  | does_not_boil(vessel: Int)
+  | beyond_tables          // It needs hotter steam, and it isn't known whether that would work.
+  | hotter_steam_scorches  // It needs hotter steam, which would scorch the sauce.
   | scorches(vessel: Int, temperature: F64?)
-  | steam_too_cool(needed: F64?)
-  | beyond_tables  // It needs hotter steam, and it isn't known whether that would work.
-  | unsolved
+  | steam_too_cool(needed: F64?)  // Hotter steam is all that it needs.
+  | unsolved                      // It has no balance that can be trusted.
 
-// The kinds of rejection, for counting them.
+// The kinds of rejection, in the order that the report counts them.
 pub type Cause = rises | scorching | cool_steam | beyond_tables | no_boiling | flashing | unsolved
 
 pub table cause_of(reason: Rejection) -> Cause {
-  :rises_use_up_difference(_)       => :rises
-  :feed_scorches or :scorches(_, _) => :scorching
-  :hotter_steam_scorches            => :scorching
-  :steam_too_cool(_)                => :cool_steam
-  :beyond_tables                    => :beyond_tables
-  :does_not_boil(_)                 => :no_boiling
-  :flashes_past_target              => :flashing
-  :unsolved                         => :unsolved
+  :rises_use_up_difference(_) => :rises
+  :feed_scorches              => :scorching
+  :flashes_past_target        => :flashing
+  :does_not_boil(_)           => :no_boiling
+  :beyond_tables              => :beyond_tables
+  :hotter_steam_scorches      => :scorching
+  :scorches(_, _)             => :scorching
+  :steam_too_cool(_)          => :cool_steam
+  :unsolved                   => :unsolved
 }
 
 pub type Verdict = usable(Balance) | rejected(Rejection)
@@ -71,24 +73,6 @@ pub spec fn rises_use_up_difference(plant: Plant, order: Order) -> Bool {
   not (balance.stages.sum(stage => stage.rise) < available)
     and not (slow_balance(plant, order) is some(slow)
       and slow.stages.sum(stage => stage.rise) < available)
-}
-
-// The rise table goes by the temperature of boiling water, and the other by the sauce's.
-spec fn is_measured(plant: Plant, balance: Balance) -> Bool {
-  every stage in balance.stages {
-    plant.sauce.boiling_point_rise_c.covers_temperature(stage.vapor_temperature)
-      and plant.sauce.heat_transfer_w_m2_k.covers_temperature(stage.vapor_temperature + stage.rise)
-  }
-}
-
-// Whether some vessel is hotter than a table reaches that stops below the scorching temperature.
-spec fn is_guessed(plant: Plant, balance: Balance) -> Bool {
-  (rises, transfer) = (plant.sauce.boiling_point_rise_c, plant.sauce.heat_transfer_w_m2_k)
-  any stage in balance.stages {
-    not (reaches(rises, plant.sauce.scorching_c) or reaches(rises, stage.vapor_temperature))
-      or not (reaches(transfer, plant.sauce.scorching_c)
-        or reaches(transfer, stage.vapor_temperature + stage.rise))
-  }
 }
 
 pub fn try_order(plant: Plant, order: Order) -> Verdict {
@@ -148,13 +132,14 @@ pub fn try_order(plant: Plant, order: Order) -> Verdict {
 
   // Nor is anyone put off hotter steam by a guess that it would scorch the sauce.
   claim if result is :rejected(:hotter_steam_scorches) {
-    balances.solve(plant, order) is some(balance) and not is_guessed(plant, balance)
+    balances.solve(plant, order) is some(balance)
+      and not table_reach.is_beyond_short_table_spec(plant, balance)
   }
 
   // The tables are only blamed if the supply isn't enough, and a vessel is beyond a short one.
   claim if result is :rejected(:beyond_tables) {
     balances.solve(plant, order) is some(balance)
-      and is_guessed(plant, balance)
+      and table_reach.is_beyond_short_table_spec(plant, balance)
       and not (balance.steam_temperature <= plant.steam_supply_c
         and balance.total_rise() < plant.steam_supply_c - plant.condenser_c)
   }
@@ -169,7 +154,8 @@ pub fn try_order(plant: Plant, order: Order) -> Verdict {
 
   // No scorching temperature is given from beyond either table.
   claim if result is :rejected(:scorches(_, some(_))) {
-    balances.solve(plant, order) is some(balance) and is_measured(plant, balance)
+    balances.solve(plant, order) is some(balance)
+      and table_reach.is_within_tables_spec(plant, balance)
   }
 
   // Nobody is left wondering about an order whose feed already scorches.
@@ -223,7 +209,8 @@ fn rejection_without_balance(plant: Plant) -> Rejection {
   if is_scorching(plant, plant.feed.temperature_c) { :feed_scorches } else { :unsolved }
 }
 
-// Returns the first reason that applies. Each test is written so that a NaN is rejected.
+// Returns the first reason that applies, in the order of `Rejection`. Each test is written so that
+// a NaN is rejected.
 fn rejection(plant: Plant, order: Order, balance: Balance) -> Rejection? {
   require order.vessels.size == balance.stages.size == plant.vessels.size, plant.vessels.size > 0
 
@@ -244,12 +231,13 @@ fn rejection(plant: Plant, order: Order, balance: Balance) -> Rejection? {
     return :does_not_boil(vessel)
   }
 
-  if balance.steam.is_nan() { return :unsolved }  // Its heats were too large to compute with.
+  // Its heats were too large to compute with, so none of the reasons below can be judged.
+  if balance.steam.is_nan() { return :unsolved }
 
   is_steam_enough = is_difference_left and balance.steam_temperature <= plant.steam_supply_c
   if not is_steam_enough and is_beyond_short_table(plant, balance) { return :beyond_tables }
 
-  // Scorching comes first, so that nobody is sent for hotter steam that would burn the sauce.
+  // This comes before `steam_too_cool`, so that nobody is sent for steam that would burn the sauce.
   scorched = balance.stages.find_where(stage => is_scorching(plant, stage.sauce_temperature()))
   if scorched is some(vessel) {
     if not is_steam_enough { return :hotter_steam_scorches }
@@ -274,29 +262,6 @@ fn slow_balance(plant: Plant, order: Order) -> Balance? {
 
 fn is_scorching(plant: Plant, temperature: F64) -> Bool {
   not (temperature <= plant.sauce.scorching_c)
-}
-
-// If one vessel is beyond a table, that spoils the figures of them all.
-fn is_within_tables(plant: Plant, balance: Balance) -> Bool {
-  balance.stages.all(stage => {
-    plant.sauce.boiling_point_rise_c.covers_temperature(stage.vapor_temperature)
-      and plant.sauce.heat_transfer_w_m2_k.covers_temperature(stage.sauce_temperature())
-  })
-}
-
-// A table is short if it stops below the scorching temperature. Beyond any other, the sauce is
-// known to scorch.
-fn is_beyond_short_table(plant: Plant, balance: Balance) -> Bool {
-  sauce = plant.sauce
-  balance.stages.any(stage => {
-    stops_too_soon(plant, sauce.boiling_point_rise_c, stage.vapor_temperature)
-      or stops_too_soon(plant, sauce.heat_transfer_w_m2_k, stage.sauce_temperature())
-  })
-}
-
-fn stops_too_soon(plant: Plant, measured: SauceTable, temperature: F64) -> Bool {
-  highest = measured.temperatures_c.last() else return false
-  not (plant.sauce.scorching_c <= highest or temperature <= highest)
 }
 
 // For a temperature that's over a limit, so that it never seems to be within it.

@@ -4,6 +4,7 @@ import ./samples {
   vessels_of, with_column,
 }
 import ./water
+import ./sauce_table { SauceTable }
 
 // The example, with a sauce that can stand the forward order.
 fn hardy_kicap() -> Plant {

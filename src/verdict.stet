@@ -1,9 +1,13 @@
 // Decides whether the plant can run an order, and if it can't, why not.
+part reasons
+
 import ./audit
 import ./balance as balances { Balance }
 import ./orders { Order }
 import ./plant as plants { Plant, reaches }
-import ./table_reach { is_beyond_short_table, is_within_tables }
+import ./table_reach {
+  is_beyond_short_table, is_beyond_short_table_spec, is_within_tables, is_within_tables_spec,
+}
 
 // Why an order isn't ranked. It gets the first of these that applies. None of them holds a flow, so
 // none can be printed for such an order. The temperatures of the sauce and the steam are rounded
@@ -75,6 +79,7 @@ pub spec fn rises_use_up_difference(plant: Plant, order: Order) -> Bool {
       and slow.stages.sum(stage => stage.rise) < available)
 }
 
+// These claims are the ones that callers rely on. Those on each reason are in reasons.stet.
 pub fn try_order(plant: Plant, order: Order) -> Verdict {
   require plant.vessels.size > 0
 
@@ -98,69 +103,6 @@ pub fn try_order(plant: Plant, order: Order) -> Verdict {
   // If the rises use up the difference, that's the reason given, and no flows go with it.
   claim (result is :rejected(:rises_use_up_difference(_))) == rises_use_up_difference(plant, order)
 
-  // Nobody is told that a vessel is off the boil unless it is, or if the balance needs no steam.
-  claim if result is :rejected(:does_not_boil(vessel)) {
-    balances.solve(plant, order) is some(balance)
-      and not (balance.steam <= 0.0)
-      and balance.stages.get(vessel) is some(stage)
-      and not (stage.vapor > 0.0)
-  }
-
-  // Flashing is blamed just when the balance needs no steam. Only the rises and a scorching feed
-  // come first.
-  claim (result is :rejected(:flashes_past_target))
-    == (balances.solve(plant, order) is some(balance)
-      and balance.steam <= 0.0
-      and plant.feed.temperature_c <= plant.sauce.scorching_c
-      and not rises_use_up_difference(plant, order))
-
-  // Nobody is simply sent for hotter steam unless that's all that the order lacks.
-  claim if result is :rejected(reason) and cause_of(reason) == :cool_steam {
-    balances.solve(plant, order) is some(balance)
-      and never_scorches(plant, balance)
-      and boils_by_steam(balance)
-  }
-
-  // Nobody is simply sent for hotter steam if a vessel is beyond either table, short or not. A file
-  // with a rise below 0 is refused, but it isn't proved that none is interpolated.
-  claim if result is :rejected(reason) and cause_of(reason) == :cool_steam {
-    balances.solve(plant, order) is some(balance) and every stage in balance.stages {
-      reaches(plant.sauce.heat_transfer_w_m2_k, stage.vapor_temperature + stage.rise)
-        and (reaches(plant.sauce.boiling_point_rise_c, stage.vapor_temperature) or stage.rise < 0.0)
-    }
-  }
-
-  // Nor is anyone put off hotter steam by a guess that it would scorch the sauce.
-  claim if result is :rejected(:hotter_steam_scorches) {
-    balances.solve(plant, order) is some(balance)
-      and not table_reach.is_beyond_short_table_spec(plant, balance)
-  }
-
-  // The tables are only blamed if the supply isn't enough, and a vessel is beyond a short one.
-  claim if result is :rejected(:beyond_tables) {
-    balances.solve(plant, order) is some(balance)
-      and table_reach.is_beyond_short_table_spec(plant, balance)
-      and not (balance.steam_temperature <= plant.steam_supply_c
-        and balance.total_rise() < plant.steam_supply_c - plant.condenser_c)
-  }
-
-  // The steam that's needed is named just when the file would be accepted with that as its supply.
-  claim if result is :rejected(:steam_too_cool(named)) {
-    balances.solve(plant, order) is some(balance) and {
-      needed = rounded_up(balance.steam_temperature)
-      identical(named, if plant.allows_supply(needed) { some(needed) } else { none })
-    }
-  }
-
-  // No scorching temperature is given from beyond either table.
-  claim if result is :rejected(:scorches(_, some(_))) {
-    balances.solve(plant, order) is some(balance)
-      and table_reach.is_within_tables_spec(plant, balance)
-  }
-
-  // Nobody is left wondering about an order whose feed already scorches.
-  claim if result is :rejected(:unsolved) { plant.feed.temperature_c <= plant.sauce.scorching_c }
-
   solution = balances.solve(plant, order) else return :rejected(rejection_without_balance(plant))
   if rejection(plant, order, solution) is some(reason) { return :rejected(reason) }
   if audit.adds_up(plant, order, solution) { :usable(solution) } else { :rejected(:unsolved) }
@@ -182,21 +124,6 @@ pub proof fn hotter_supply_keeps_order(plant: Plant, order: Order, hotter: plant
     prove identical(balances.solve(other, order), some(balance))
     prove is_within_limits(other, balance)
     prove audit.adds_up(other, order, balance)
-  }
-}
-
-// The rises are never blamed for an order that runs at a thousandth of the feed. For an order with
-// no balance that rests on the least rises in the table, so it's left to a test.
-pub proof fn overload_is_not_blamed_on_rises(
-  plant: Plant,
-  order: Order,
-  slow_rate: plants.Positive,
-) {
-  require order.vessels.size == plant.vessels.size > 0, slow_rate == plant.feed.rate_kg_h / 1000.0
-
-  spec slow = Plant { ..plant, feed: plants.Feed { ..plant.feed, rate_kg_h: slow_rate } }
-  claim if try_order(slow, order) is :usable(_) and balances.solve(plant, order) is not none {
-    try_order(plant, order) is not :rejected(:rises_use_up_difference(_))
   }
 }
 

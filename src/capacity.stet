@@ -1,7 +1,7 @@
 // Searches for the most feed that an order can take.
 import ./orders { Order }
 import ./plant as plants { Plant, Positive }
-import ./rates { Steps }
+import ./rates { Steps, last_trial }
 import ./verdict { Rejection, Verdict }
 
 // The order is limited by its rejection one step faster. That's none at the end of the search.
@@ -69,7 +69,7 @@ pub fn most_feed(plant: Plant, order: Order) -> MostFeed? {
 
   // However narrow its range, an order isn't missed if it runs between two trial rates, and is
   // flashing or off the boil at the slower one, unless it meets the same limit on both sides.
-  claim every at in 0..20 {
+  claim every at in 0..last_trial {
     every steps: Steps {
       if limit_at(plant, order, tried[at]) is some(:flashing | :off_the_boil(_))
           and runs_between_limits(plant, order, tried[at], steps, tried[at + 1]) {
@@ -80,7 +80,7 @@ pub fn most_feed(plant: Plant, order: Order) -> MostFeed? {
 
   // A most feed is on a step, and no faster than the highest trial rate.
   claim if result is some(most) {
-    any steps in 1..=tried[20] { most.rate_kg_h == rates.in_kg_h(plant, steps) }
+    any steps in 1..=tried[last_trial] { most.rate_kg_h == rates.in_kg_h(plant, steps) }
   }
 
   // The order runs at its most feed.
@@ -92,12 +92,12 @@ pub fn most_feed(plant: Plant, order: Order) -> MostFeed? {
   claim if result is some(most) {
     if most.limited_by is some(reason) {
       any steps: Steps {
-        steps < tried[20]
+        steps < tried[last_trial]
           and most.rate_kg_h == rates.in_kg_h(plant, steps)
           and identical(try_at(plant, order, steps + 1), :rejected(reason))
       }
     } else {
-      most.rate_kg_h == rates.in_kg_h(plant, tried[20])
+      most.rate_kg_h == rates.in_kg_h(plant, tried[last_trial])
     }
   }
 

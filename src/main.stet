@@ -3,8 +3,9 @@ import cli
 import io
 import system
 import ./comparison { Goal }
+import ./margins { Margin }
 import ./plant as plants
-import ./rates { Margin }
+import ./rates
 import ./report
 
 const no_usable_order: u8 = 1

@@ -4,8 +4,11 @@ import ./capacity
 import ./comparison { Ranked }
 import ./orders { Order }
 import ./plant as plants { Plant, Positive }
-import ./rates { Margin, Steps }
+import ./rates { Steps, in_kg_h, max_steps }
 import ./verdict { Rejection }
+
+// How far to stay below a most feed, in percent.
+pub type Margin = Int where 1 <= it <= 50, "must be from 1 to 50"
 
 // An order at its rate to run at. A slower feed doesn't always run, so it may be rejected there.
 pub type Run = usable(Ranked) | rejected(rate_kg_h: Positive, reason: Rejection)
@@ -18,7 +21,7 @@ pub fn run_of(plant: Plant, entry: Ranked, margin: Margin?) -> Run {
 
   // With a margin, it's just what the ordinary report would say of the order at the slower rate.
   claim if margin is some(percent) {
-    slower = rates.less_margin(plant, entry.rate_kg_h, percent)
+    slower = less_margin(plant, entry.rate_kg_h, percent)
     outcome = verdict.try_order(plant.fed_at(slower), entry.order)
     match result {
       :usable(run) => run.order == entry.order
@@ -34,11 +37,36 @@ pub fn run_of(plant: Plant, entry: Ranked, margin: Margin?) -> Run {
   }
 
   percent = margin else return :usable(entry)
-  rate_kg_h = rates.less_margin(plant, entry.rate_kg_h, percent)
+  rate_kg_h = less_margin(plant, entry.rate_kg_h, percent)
   match verdict.try_order(plant.fed_at(rate_kg_h), entry.order) {
     :usable(balance) => :usable(Ranked { order: entry.order, rate_kg_h, balance, limited_by: none })
     :rejected(reason) => :rejected(rate_kg_h, reason)
   }
+}
+
+// A most feed less the margin, rounded down to a step, and at least one step. It's worked out in
+// whole steps, since floats would take 30% off 90 steps and leave a little under 63.
+pub fn less_margin(plant: Plant, most_kg_h: Positive, margin: Margin) -> Positive {
+  // It's the fastest step that leaves the whole margin, or else a single step.
+  claim every most in 1..=max_steps {
+    if in_kg_h(plant, most) == most_kg_h {
+      any steps: Steps {
+        result == in_kg_h(plant, steps)
+          and (steps == 1 or 100 * (most - steps) >= margin * most)
+          and 100 * (most - (steps + 1)) < margin * most
+      }
+    }
+  }
+
+  whole = rates.in_steps(plant, most_kg_h)
+  prove every most in 1..=max_steps {
+    if in_kg_h(plant, most) == most_kg_h { most == whole }
+  } by {
+    rates.more_steps_are_faster(plant, whole, most)
+    if whole > 1 { rates.more_steps_are_no_slower(plant, most, whole - 1) }
+  }
+
+  in_kg_h(plant, max(whole * (100 - margin) / 100, 1))
 }
 
 // Whatever most feed the search finds, the rate to run at leaves the whole margin below it, unless
@@ -47,21 +75,18 @@ pub proof fn whole_margin_is_kept(plant: Plant, order: Order, margin: Margin) {
   require order.vessels.size == plant.vessels.size > 0, plant.feed.rate_kg_h <= rates.max_start
 
   claim if capacity.most_feed(plant, order) returns some(found) {
-    if rates.less_margin(plant, found.rate_kg_h, margin) returns run_at {
+    if less_margin(plant, found.rate_kg_h, margin) returns run_at {
       any most: Steps {
-        found.rate_kg_h == rates.in_kg_h(plant, most) and any steps: Steps {
-          run_at == rates.in_kg_h(plant, steps)
-            and (steps == 1 or 100 * (most - steps) >= margin * most)
+        found.rate_kg_h == in_kg_h(plant, most) and any steps: Steps {
+          run_at == in_kg_h(plant, steps) and (steps == 1 or 100 * (most - steps) >= margin * most)
         }
       }
     }
   }
 
   // The search goes no further than the steps that `less_margin` is proved for.
-  spec start = rates.starting(plant)
-  prove start <= 10_000_000
-  prove rates.trials(start)[20] == 1024 * start
+  rates.trials_are_within_max_steps(plant)
   if capacity.most_feed(plant, order) is some(found) {
-    prove any most in 1..=10_240_000_000 { rates.in_kg_h(plant, most) == found.rate_kg_h }
+    prove any most in 1..=max_steps { in_kg_h(plant, most) == found.rate_kg_h }
   }
 }

@@ -23,3 +23,33 @@ test "a margin can take a vessel off the boil" {
   expect run_of(plant, entry, 10) is :usable(_)
   expect run_of(plant, entry, 50) == :rejected(21_446.0, :does_not_boil(2))
 }
+
+test "a margin is taken off, and the rest is rounded down to a step, but never to nothing" {
+  (file_rate, most, margin, run_at) = each(
+    (5000.0, 6510.0, 10, 5859.0),
+    (5000.0, 6342.0, 10, 5707.0),
+    (5000.0, 90.0, 30, 63.0),
+    (5000.0, 2.0, 1, 1.0),
+    (5000.0, 1.0, 50, 1.0),
+    (1e7, 10_240_000_000.0, 1, 10_137_600_000.0),
+    (50.0, 6342.09, 50, 3171.04),
+    (50.0, 1.1, 10, 0.99),
+    (50.0, 0.01, 1, 0.01),
+  )
+
+  expect less_margin(kicap().fed_at(file_rate), most, margin) == run_at
+}
+
+test "the whole margin is taken off, and less than a step more" {
+  (file_rate, per_kg_h) = each((50.0, 100.0), (5000.0, 1.0))
+  plant = kicap().fed_at(file_rate)
+  first = each(2, 10_238_000)
+  for most in first..first + 2000 {
+    for margin in 1..=50 {
+      run_at = less_margin(plant, F64(most) / per_kg_h, margin)
+      steps = (run_at * per_kg_h).round().to_int() else panic("it's a small number")
+      expect run_at == F64(steps) / per_kg_h
+      expect margin * most <= 100 * (most - steps) < margin * most + 100
+    }
+  }
+}

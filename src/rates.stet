@@ -7,11 +7,18 @@ pub const max_start = 10_000_000.0
 
 pub type Steps = Int where it >= 1
 
-// How far to stay below a most feed, in percent.
-pub type Margin = Int where 1 <= it <= 50, "must be from 1 to 50"
-
+// The starting rate is halved this many times, and doubled as many, to make the trial rates.
 const doublings = 10
-const max_trial = max_start * 2.0.powi(doublings)
+const max_growth = 2.pow(doublings)
+
+// The place of the fastest trial rate in their list.
+pub const last_trial = 2 * doublings
+
+// No search goes beyond the fastest start, doubled every time. That start is in steps of 1 kg/h. A
+// bench-sized plant has finer steps, but starts from far fewer of them.
+const max_start_steps = 10_000_000
+pub const max_steps = max_start_steps * max_growth
+const max_trial_kg_h = max_start * F64(max_growth)
 
 pub fn check_start(plant: Plant) {
   claim succeeds == (plant.feed.rate_kg_h <= 10_000_000.0)
@@ -33,8 +40,8 @@ pub proof fn more_steps_are_no_slower(plant: Plant, fewer: Steps, more: Steps) {
 }
 
 // Floats can tell every step from the next, as far as any search goes.
-proof fn more_steps_are_faster(plant: Plant, fewer: Steps, more: Steps) {
-  claim if fewer < more <= 10_240_000_000 { in_kg_h(plant, fewer) < in_kg_h(plant, more) }
+pub proof fn more_steps_are_faster(plant: Plant, fewer: Steps, more: Steps) {
+  claim if fewer < more <= max_steps { in_kg_h(plant, fewer) < in_kg_h(plant, more) }
 }
 
 // The file's rate, rounded up to a step.
@@ -48,8 +55,8 @@ pub fn starting(plant: Plant) -> Steps {
 }
 
 // Rounds up, if the rate isn't on a step.
-fn in_steps(plant: Plant, rate_kg_h: Positive) -> Steps {
-  require rate_kg_h <= max_trial
+pub fn in_steps(plant: Plant, rate_kg_h: Positive) -> Steps {
+  require rate_kg_h <= max_trial_kg_h
 
   claim in_kg_h(plant, result) >= rate_kg_h
   claim result == 1 or in_kg_h(plant, result - 1) < rate_kg_h
@@ -65,6 +72,7 @@ pub fn starting_kg_h(plant: Plant) -> Positive { in_kg_h(plant, starting(plant))
 
 // The starting rate, and that rate halved or doubled up to ten times, from slowest to fastest.
 pub fn trials(start: Steps) -> List<Steps> {
+  // These spell out ten halvings, the start and ten doublings, so they check `doublings` too.
   claim result.size == 21 and result[10] == start
   claim every at in 0..10 { result[at] == result[at + 1].ceil_div(2) }
   claim every at in 10..20 { result[at + 1] == 2 * result[at] }
@@ -81,27 +89,12 @@ pub fn trials(start: Steps) -> List<Steps> {
   rates
 }
 
-// A most feed less the margin, rounded down to a step, and at least one step. It's worked out in
-// whole steps, since floats would take 30% off 90 steps and leave a little under 63.
-pub fn less_margin(plant: Plant, most_kg_h: Positive, margin: Margin) -> Positive {
-  // It's the fastest step that leaves the whole margin, or else a single step.
-  claim every most in 1..=10_240_000_000 {
-    if in_kg_h(plant, most) == most_kg_h {
-      any steps: Steps {
-        result == in_kg_h(plant, steps)
-          and (steps == 1 or 100 * (most - steps) >= margin * most)
-          and 100 * (most - (steps + 1)) < margin * most
-      }
-    }
-  }
+pub proof fn trials_are_within_max_steps(plant: Plant) {
+  require plant.feed.rate_kg_h <= max_start
 
-  whole = in_steps(plant, most_kg_h)
-  prove every most in 1..=10_240_000_000 {
-    if in_kg_h(plant, most) == most_kg_h { most == whole }
-  } by {
-    more_steps_are_faster(plant, whole, most)
-    if whole > 1 { more_steps_are_no_slower(plant, most, whole - 1) }
-  }
+  claim trials(starting(plant))[last_trial] <= max_steps
 
-  in_kg_h(plant, max(whole * (100 - margin) / 100, 1))
+  spec start = starting(plant)
+  prove start <= max_start_steps
+  prove trials(start)[last_trial] == max_growth * start
 }

@@ -4,11 +4,11 @@ part proofs/report
 import unicode { Align }
 import ./capacity
 import ./comparison { Comparison, Goal, Ranked, Rejected }
-import ./margins { run_of }
+import ./margins { Margin, run_of }
 import ./orders { Order }
 import ./plant as plants { Plant }
 import ./pumps { Pump }
-import ./rates { Margin }
+import ./rates
 import ./verdict { Cause, Rejection }
 
 pub const rises_announcement = "Boiling point rises use up the available temperature difference of "

@@ -53,7 +53,8 @@ spec fn runs_between_limits(
     }
 }
 
-// Returns none if no rate is found at which the order runs.
+// Finds a rate at which the order runs, at a trial rate or else between two, and then closes in on
+// the top of that range. Returns none if it finds no such rate.
 pub fn most_feed(plant: Plant, order: Order) -> MostFeed? {
   require order.vessels.size == plant.vessels.size > 0, plant.feed.rate_kg_h <= rates.max_start
 
@@ -105,80 +106,104 @@ pub fn most_feed(plant: Plant, order: Order) -> MostFeed? {
   claim result?.limited_by is not some(:feed_scorches)
 
   trials = rates.trials(rates.starting(plant))
-  (fastest, found) = try find_running(plant, order, trials)
-  var running = found
+  bracket = match scan_trials(plant, order, trials) {
+    :found(found) => found
+    :all_missed(misses) => try search_between_trials(plant, order, misses)
+  }
+
+  Bracket { running, failing } = close_in(plant, order, bracket)
   prove every steps in trials {
     if steps <= running { rates.in_kg_h(plant, steps) <= rates.in_kg_h(plant, running) }
   } by {
     rates.more_steps_are_no_slower(plant, steps, running)
   }
 
-  var failing = trials.get(fastest + 1)
-    else return MostFeed { rate_kg_h: rates.in_kg_h(plant, running), limited_by: none }
-
-  while failing - running > 1 {
-    invariant found <= running < failing <= trials[fastest + 1]
-    invariant verdict.try_order(plant.fed_at(rates.in_kg_h(plant, running)), order) is :usable(_)
-
-    middle = running + (failing - running) / 2
-    if try_at(plant, order, middle) is :usable(_) { running = middle } else { failing = middle }
-  }
-
-  prove every steps in trials {
-    if steps <= running { rates.in_kg_h(plant, steps) <= rates.in_kg_h(plant, running) }
-  } by {
-    rates.more_steps_are_no_slower(plant, steps, running)
-  }
-
+  rate_kg_h = rates.in_kg_h(plant, running)
+  miss = failing else return MostFeed { rate_kg_h, limited_by: none }
   :rejected(reason) =
-    try_at(plant, order, failing) else panic("it was rejected at this rate before")
-  MostFeed { rate_kg_h: rates.in_kg_h(plant, running), limited_by: reason }
+    try_at(plant, order, miss.steps) else panic("it was rejected at this rate before")
+  MostFeed { rate_kg_h, limited_by: reason }
 }
 
 // A rate at which an order doesn't run.
 type Miss { steps: Steps, limit: Limit }
 
-// Returns the place of a trial rate, and a rate from there to the next at which the order runs. A
-// slower feed doesn't always run, so this works down from the fastest.
-fn find_running(plant: Plant, order: Order, trials: [Steps]) -> (Int, Steps)? {
+// A rate at which an order runs, and a faster one at which it doesn't. There's no faster one at the
+// end of the search.
+type Bracket { running: Steps, failing: Miss? }
+
+// The misses are in the order of the trial rates.
+type Scan = found(Bracket) | all_missed(List<Miss>)
+
+spec fn is_true_miss(plant: Plant, order: Order, miss: Miss) -> Bool {
+  order.vessels.size == plant.vessels.size > 0 and limit_at(plant, order, miss.steps) == miss.limit
+}
+
+spec fn is_true_bracket(plant: Plant, order: Order, bracket: Bracket) -> Bool {
+  runs_at(plant, order, bracket.running)
+    and if bracket.failing is some(miss) {
+      bracket.running < miss.steps and is_true_miss(plant, order, miss)
+    } else {
+      true
+    }
+}
+
+// Looks for the fastest trial rate at which the order runs. A slower feed doesn't always run, so
+// this works down from the top.
+fn scan_trials(plant: Plant, order: Order, trials: [Steps]) -> Scan {
   require order.vessels.size == plant.vessels.size > 0
+  proved require every at in 1..trials.size { trials[at - 1] <= trials[at] }
 
-  claim if result is none {
-    every steps in trials { limit_at(plant, order, steps) is not none }
-  }
-
-  claim if result is some((at, steps)) {
-    0 <= at < trials.size
-      and (steps == trials[at] or (at + 1 < trials.size and trials[at] < steps < trials[at + 1]))
-      and runs_at(plant, order, steps)
-      and every later in at + 1..trials.size { limit_at(plant, order, trials[later]) is not none }
-  }
-
-  claim every at in 0..trials.size - 1 {
-    every steps: Steps {
-      if limit_at(plant, order, trials[at]) is some(:flashing | :off_the_boil(_))
-          and runs_between_limits(plant, order, trials[at], steps, trials[at + 1]) {
-        result is not none
-      }
+  claim match result {
+    :found(bracket) => is_true_bracket(plant, order, bracket) and any at in 0..trials.size {
+      bracket.running == trials[at]
+        and bracket.failing?.steps == trials.get(at + 1)
+        and every later in at + 1..trials.size { limit_at(plant, order, trials[later]) is not none }
+    }
+    :all_missed(misses) => misses.size == trials.size and every at in 0..trials.size {
+      misses[at].steps == trials[at] and is_true_miss(plant, order, misses[at])
     }
   }
 
   var misses = List<Miss>()
   for at, steps in reverse trials {
+    invariant misses.size == trials.size - at
     invariant every later in at..trials.size {
       misses[later - at].steps == trials[later]
         and limit_at(plant, order, trials[later]) == misses[later - at].limit
     }
 
-    limit = limit_at(plant, order, steps) else return (at, steps)
+    limit = limit_at(plant, order, steps)
+      else return :found(Bracket { running: steps, failing: misses.first() })
     misses.insert(0, Miss { steps, limit })
   }
 
-  // A faster feed can cure these two limits, and then meet another before the next trial rate.
+  :all_missed(misses)
+}
+
+// For an order that runs at no trial rate. A faster feed can cure flashing or a vessel off the
+// boil, and then meet another limit before the next trial rate. The faster gaps are searched first.
+fn search_between_trials(plant: Plant, order: Order, misses: [Miss]) -> Bracket? {
+  require order.vessels.size == plant.vessels.size > 0
+  proved require every miss in misses { is_true_miss(plant, order, miss) }
+
+  claim if result is some(bracket) {
+    is_true_bracket(plant, order, bracket) and bracket.failing is some(miss) and misses.has(miss)
+  }
+
+  claim every at in 0..misses.size - 1 {
+    every steps: Steps {
+      if misses[at].limit is :flashing | :off_the_boil(_)
+          and runs_between_limits(plant, order, misses[at].steps, steps, misses[at + 1].steps) {
+        result is not none
+      }
+    }
+  }
+
   for at in reverse 0..misses.size - 1 {
     if misses[at].limit is :flashing | :off_the_boil(_)
-        and running_between(plant, order, misses[at], misses[at + 1]) is some(steps) {
-      return (at, steps)
+        and running_between(plant, order, misses[at], misses[at + 1]) is some(running) {
+      return Bracket { running, failing: misses[at + 1] }
     }
   }
 
@@ -189,8 +214,7 @@ fn find_running(plant: Plant, order: Order, trials: [Steps]) -> (Int, Steps)? {
 // in the middle doesn't tell which side a range is on, so both are searched, the faster one first.
 fn running_between(plant: Plant, order: Order, slower: Miss, faster: Miss) -> Steps? {
   require order.vessels.size == plant.vessels.size > 0
-  proved require limit_at(plant, order, slower.steps) == slower.limit
-  proved require limit_at(plant, order, faster.steps) == faster.limit
+  proved require is_true_miss(plant, order, slower) and is_true_miss(plant, order, faster)
 
   claim if result is some(found) {
     slower.steps < found < faster.steps and runs_at(plant, order, found)
@@ -206,6 +230,36 @@ fn running_between(plant: Plant, order: Order, slower: Miss, faster: Miss) -> St
   limit = limit_at(plant, order, steps) else return steps
   middle = Miss { steps, limit }
   running_between(plant, order, middle, faster) else running_between(plant, order, slower, middle)
+}
+
+// Halves a bracket until its two rates are one step apart.
+fn close_in(plant: Plant, order: Order, wide: Bracket) -> Bracket {
+  require order.vessels.size == plant.vessels.size > 0
+  proved require is_true_bracket(plant, order, wide)
+
+  claim is_true_bracket(plant, order, result) and result.running >= wide.running
+  claim if wide.failing is some(first) {
+    result.failing is some(last) and result.running + 1 == last.steps <= first.steps
+  } else {
+    result == wide
+  }
+
+  var running = wide.running
+  var failing = wide.failing else return wide
+  while failing.steps - running > 1 {
+    invariant wide.running <= running < failing.steps
+    invariant wide.failing is some(first) and failing.steps <= first.steps
+    invariant runs_at(plant, order, running) and is_true_miss(plant, order, failing)
+
+    steps = running + (failing.steps - running) / 2
+    if limit_at(plant, order, steps) is some(limit) {
+      failing = Miss { steps, limit }
+    } else {
+      running = steps
+    }
+  }
+
+  Bracket { running, failing }
 }
 
 // Returns none if the order runs at this rate.

@@ -2,31 +2,35 @@
 import ./orders { Order }
 import ./plant as plants { Plant, Positive }
 import ./rates { Steps, last_trial }
+import ./runs { Run }
 import ./verdict { Rejection, Verdict }
 
-// The order is limited by its rejection one step faster. That's none at the end of the search.
-pub data MostFeed { rate_kg_h: Positive, limited_by: Rejection? }
+// An order at the fastest rate that was found for it.
+pub data MostFeed { run: Run, limited_by: Limit }
 
-// A rejection as "Limited by" names it, without the figures that change from one rate to the next.
+// Why an order takes no more feed, as "Limited by" names it. Apart from the end of the search, it's
+// a rejection without the figures that change from one rate to the next.
 pub type Limit =
-  | steam_supply
-  | scorching(vessel: Int)
-  | steam_and_scorching
-  | off_the_boil(vessel: Int)
-  | flashing
   | rises
-  | no_balance
   | scorching_feed
+  | flashing
+  | off_the_boil(vessel: Int)
+  | steam_supply
+  | steam_and_scorching
+  | scorching(vessel: Int)
+  | no_balance
+  | end_of_search
 
 pub table limit_of(reason: Rejection) -> Limit {
-  :steam_too_cool(_) or :beyond_tables => :steam_supply
-  :scorches(vessel, _)                 => :scorching(vessel)
-  :hotter_steam_scorches               => :steam_and_scorching
-  :does_not_boil(vessel)               => :off_the_boil(vessel)
-  :flashes_past_target                 => :flashing
-  :rises_use_up_difference(_)          => :rises
-  :unsolved                            => :no_balance
-  :feed_scorches                       => :scorching_feed
+  :rises_use_up_difference(_) => :rises
+  :feed_scorches              => :scorching_feed
+  :flashes_past_target        => :flashing
+  :does_not_boil(vessel)      => :off_the_boil(vessel)
+  :beyond_tables              => :steam_supply
+  :hotter_steam_scorches      => :steam_and_scorching
+  :scorches(vessel, _)        => :scorching(vessel)
+  :steam_too_cool(_)          => :steam_supply
+  :unsolved                   => :no_balance
 }
 
 spec fn runs_at(plant: Plant, order: Order, steps: Steps) -> Bool {
@@ -64,7 +68,7 @@ pub fn most_feed(plant: Plant, order: Order) -> MostFeed? {
   // An order has a most feed if it runs at some trial rate. It's no less than any of those.
   claim every steps in tried {
     if runs_at(plant, order, steps) {
-      result is some(most) and most.rate_kg_h >= rates.in_kg_h(plant, steps)
+      result is some(most) and most.run.rate_kg_h >= rates.in_kg_h(plant, steps)
     }
   }
 
@@ -81,29 +85,34 @@ pub fn most_feed(plant: Plant, order: Order) -> MostFeed? {
 
   // A most feed is on a step, and no faster than the highest trial rate.
   claim if result is some(most) {
-    any steps in 1..=tried[last_trial] { most.rate_kg_h == rates.in_kg_h(plant, steps) }
+    any steps in 1..=tried[last_trial] { most.run.rate_kg_h == rates.in_kg_h(plant, steps) }
   }
 
-  // The order runs at its most feed.
+  // The order runs at its most feed, with just the balance that's given.
   claim if result is some(most) {
-    verdict.try_order(plant.fed_at(most.rate_kg_h), order) is :usable(_)
+    most.run.order == order
+      and identical(
+        verdict.try_order(plant.fed_at(most.run.rate_kg_h), order),
+        :usable(most.run.balance),
+      )
   }
 
-  // One step faster it's rejected for the reason given, unless this is the highest trial rate.
+  // One step faster it's rejected for the limit given, unless this is the highest trial rate.
   claim if result is some(most) {
-    if most.limited_by is some(reason) {
+    if most.limited_by == :end_of_search {
+      most.run.rate_kg_h == rates.in_kg_h(plant, tried[last_trial])
+    } else {
       any steps: Steps {
         steps < tried[last_trial]
-          and most.rate_kg_h == rates.in_kg_h(plant, steps)
-          and identical(try_at(plant, order, steps + 1), :rejected(reason))
+          and most.run.rate_kg_h == rates.in_kg_h(plant, steps)
+          and try_at(plant, order, steps + 1) is :rejected(reason)
+          and limit_of(reason) == most.limited_by
       }
-    } else {
-      most.rate_kg_h == rates.in_kg_h(plant, tried[last_trial])
     }
   }
 
-  // The report has no name for this limit, since the feed is just as hot at any rate.
-  claim result?.limited_by is not some(:feed_scorches)
+  // The feed is just as hot at any rate, so if it scorches there's no most feed to limit.
+  claim result?.limited_by is not some(:scorching_feed)
 
   trials = rates.trials(rates.starting(plant))
   bracket = match scan_trials(plant, order, trials) {
@@ -118,11 +127,10 @@ pub fn most_feed(plant: Plant, order: Order) -> MostFeed? {
     rates.more_steps_are_no_slower(plant, steps, running)
   }
 
-  rate_kg_h = rates.in_kg_h(plant, running)
-  miss = failing else return MostFeed { rate_kg_h, limited_by: none }
-  :rejected(reason) =
-    try_at(plant, order, miss.steps) else panic("it was rejected at this rate before")
-  MostFeed { rate_kg_h, limited_by: reason }
+  prove runs_at(plant, order, running)  // So the panic below can't happen.
+  :usable(run) = runs.outcome_of(plant.fed_at(rates.in_kg_h(plant, running)), order)
+    else panic("it ran at this rate before")
+  MostFeed { run, limited_by: failing?.limit else :end_of_search }
 }
 
 // A rate at which an order doesn't run.

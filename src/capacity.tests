@@ -4,32 +4,38 @@ import ./samples {
 }
 
 test "the example's orders are limited by the steam supply, or by scorching" {
-  expect most_feed(kicap(), order_of([2, 1, 0]))
-    == MostFeed { rate_kg_h: 6510.0, limited_by: :steam_too_cool(120.1) }
-  expect most_feed(kicap(), order_of([0, 1, 2]))
-    == MostFeed { rate_kg_h: 4457.0, limited_by: :scorches(0, 95.1) }
+  (order, rate_kg_h, limit, one_step_faster) = each(
+    (order_of([2, 1, 0]), 6510.0, Limit.steam_supply, Rejection.steam_too_cool(120.1)),
+    (order_of([0, 1, 2]), 4457.0, Limit.scorching(0), Rejection.scorches(0, 95.1)),
+  )
+
+  most = most_feed(kicap(), order) else panic("it has a most feed")
+  expect most.run.rate_kg_h == rate_kg_h and most.limited_by == limit
+  expect verdict_at(kicap(), order, rate_kg_h + 1.0) == :rejected(one_step_faster)
 }
 
 test "an order that's off the boil at the file's rate can have a faster most feed" {
   plant = barely_thickened(10.0, 20.0)
   expect verdict.try_order(plant, order_of([2, 0, 1])) is :rejected(:does_not_boil(_))
-  expect most_feed(plant, order_of([2, 0, 1]))?.rate_kg_h == 42_892.0
+  expect most_feed(plant, order_of([2, 0, 1]))?.run.rate_kg_h == 42_892.0
   expect most_feed(plant, order_of([2, 1, 0])) is none
 }
 
 // This order's limit is 6,510 kg/h.
 test "the search reaches ten doublings up and ten halvings down, and no further" {
   order = order_of([2, 1, 0])
-  expect most_feed(kicap().fed_at(6.35), order) == MostFeed { rate_kg_h: 6502.4, limited_by: none }
-  expect most_feed(kicap().fed_at(6.36), order)?.limited_by is not none
-  expect most_feed(kicap().fed_at(6510.0 * 1024.0), order)?.rate_kg_h == 6510.0
+  expect most_feed(kicap().fed_at(6.35), order) is some(most)
+    and most.run.rate_kg_h == 6502.4
+    and most.limited_by == :end_of_search
+  expect most_feed(kicap().fed_at(6.36), order)?.limited_by == :steam_supply
+  expect most_feed(kicap().fed_at(6510.0 * 1024.0), order)?.run.rate_kg_h == 6510.0
   expect most_feed(kicap().fed_at(6510.0 * 1024.0 + 0.5), order) is none
 }
 
 test "a most feed can be a single step" {
   var plant = kicap().fed_at(each(1e-9, 0.01, 5.0))
   for edit vessel in plant.vessels { vessel.area_m2 *= 2e-6 }
-  expect most_feed(plant, order_of([2, 1, 0]))?.rate_kg_h == 0.01
+  expect most_feed(plant, order_of([2, 1, 0]))?.run.rate_kg_h == 0.01
 }
 
 // Some are hard to solve, some start far from their limits, and some barely thicken the sauce.
@@ -72,16 +78,17 @@ test "the most feed of a random order meets each of its rules" {
       continue
     }
 
-    steps = (most.rate_kg_h * per_kg_h).round()
-    expect most.rate_kg_h == steps / per_kg_h
-    expect verdict_at(plant, order, most.rate_kg_h) is :usable(_)
-    expect running.all(rate => rate <= most.rate_kg_h)
-    expect (most.limited_by is none) == running.has(trials[20])
-    if most.limited_by is some(reason) {
-      expect verdict_at(plant, order, (steps + 1.0) / per_kg_h) == :rejected(reason)
+    steps = (most.run.rate_kg_h * per_kg_h).round()
+    expect most.run.rate_kg_h == steps / per_kg_h
+    expect verdict_at(plant, order, most.run.rate_kg_h) == :usable(most.run.balance)
+    expect running.all(rate => rate <= most.run.rate_kg_h)
+    expect (most.limited_by == :end_of_search) == running.has(trials[20])
+    if most.limited_by != :end_of_search {
+      expect verdict_at(plant, order, (steps + 1.0) / per_kg_h) is :rejected(reason)
+        and limit_of(reason) == most.limited_by
       limited_count += 1
     } else {
-      expect most.rate_kg_h == trials[20]
+      expect most.run.rate_kg_h == trials[20]
       unlimited_count += 1
     }
   }
@@ -131,11 +138,12 @@ test "an order's range is found however narrow it is, and wherever the search st
 
     plant.feed.rate_kg_h = max(slowest * 10.0.pow(between(edit rng, -2.0, 0.7)), 100.0)
     most = most_feed(plant, order) else panic("seed {seed} runs at {slowest} kg/h")
-    expect most.rate_kg_h >= slowest and verdict_at(plant, order, most.rate_kg_h) is :usable(_)
-    expect most.limited_by is some(reason)
-      and verdict_at(plant, order, most.rate_kg_h + 1.0) == :rejected(reason)
+    expect most.run.rate_kg_h >= slowest
+      and verdict_at(plant, order, most.run.rate_kg_h) is :usable(_)
+    expect verdict_at(plant, order, most.run.rate_kg_h + 1.0) is :rejected(reason)
+      and limit_of(reason) == most.limited_by
 
-    if most.rate_kg_h > slowest { continue }
+    if most.run.rate_kg_h > slowest { continue }
     if verdict_at(plant, order, slowest - 1.0) is :rejected(:flashes_past_target) {
       flashing_count += 1
     } else {
@@ -152,8 +160,8 @@ test "a hotter supply never lowers a most feed" {
     (plant, order) = case_for(seed)
     most = most_feed(plant, order) else continue
     hotter = most_feed(Plant { ..plant, steam_supply_c: 200.0 }, order)
-    expect hotter is some(found) and found.rate_kg_h >= most.rate_kg_h
-    if hotter?.rate_kg_h != most.rate_kg_h { raised_count += 1 }
+    expect hotter is some(found) and found.run.rate_kg_h >= most.run.rate_kg_h
+    if hotter?.run.rate_kg_h != most.run.rate_kg_h { raised_count += 1 }
   }
 
   expect raised_count > 50

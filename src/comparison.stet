@@ -1,27 +1,27 @@
 // Tries every order, and ranks those that the plant can run.
 part proofs/comparison
 
-import ./balance { Balance }
 import ./capacity { MostFeed }
 import ./orders { Order, precedes }
 import ./plant as plants { Plant, Positive }
 import ./rates
-import ./verdict { Cause, Rejection, Verdict, is_usable }
+import ./runs { Outcome, Rejected, Run, can_run }
+import ./verdict { Cause, Verdict }
 
 // What the orders are ranked by.
 pub type Goal = least_steam | most_feed
 
-// The balance is at this feed rate. It's limited by its rejection one step faster, if that was
-// tried.
-pub data Ranked { order: Order, rate_kg_h: Positive, balance: Balance, limited_by: Rejection? }
-pub data Rejected { order: Order, reason: Rejection }
+// A usable order, as it's ranked for one goal or the other.
+pub type Ranked = at_file_rate(Run) | at_most_feed(MostFeed)
 
-pub data Trial {
-  order: Order,
-  rate_kg_h: Positive,
-  outcome: Verdict,
-  limited_by: Rejection? = none,
+pub fn Ranked.run(self) -> read Run {
+  match self {
+    :at_file_rate(run) => run
+    :at_most_feed(most) => most.run
+  }
 }
+
+pub type Trial = Outcome<Ranked>
 
 // The counts are of all the orders, though the lists may hold only the first few.
 pub data Comparison {
@@ -45,26 +45,24 @@ pub fn compare(plant: Plant, limit: Int, goal: Goal = :least_steam) -> Compariso
 
   // Every order of the plant's vessels is tried exactly once, and nothing else is.
   claim has_every_order(plant, result.trials)
-  claim every trial in result.trials { identical(trial, judge(plant, trial.order, goal)) }
+  claim every trial in result.trials { identical(trial, judge(plant, order_of(trial), goal)) }
 
   claim counts_all(result) and result.trials.size > 0
 
   // An order is rejected for its rises if they use up the difference, and only then.
   claim every trial in result.trials {
     is_rejected_for(trial, :rises)
-      == verdict.rises_use_up_difference(plant.fed_at(trial.rate_kg_h), trial.order)
+      == verdict.rises_use_up_difference(plant.fed_at(rate_of(trial)), order_of(trial))
   }
 
-  claim every entry in result.ranked {
-    is_usable(plant.fed_at(entry.rate_kg_h), entry.order, entry.balance)
-  }
+  claim every entry in result.ranked { can_run(plant, entry.run()) }
 
   claim is_best_first(result.ranked)
 
   // The ordinary ranking is all at the file's rate, and so goes by steam alone.
   claim if goal == :least_steam {
     is_by_steam(result.ranked)
-      and every trial in result.trials { trial.rate_kg_h == plant.feed.rate_kg_h }
+      and every trial in result.trials { rate_of(trial) == plant.feed.rate_kg_h }
   }
 
   // The ranking is as long as it may be, and has usable orders, each once and with its own balance.
@@ -88,25 +86,23 @@ pub fn compare(plant: Plant, limit: Int, goal: Goal = :least_steam) -> Compariso
       }
     }
 
-    invariant every trial in found.trials { trial.order.vessels.size == plant.vessels.size }
-    invariant every trial in found.trials { identical(trial, judge(plant, trial.order, goal)) }
+    invariant every trial in found.trials { order_of(trial).vessels.size == plant.vessels.size }
+    invariant every trial in found.trials { identical(trial, judge(plant, order_of(trial), goal)) }
     invariant every trial in found.trials {
       is_rejected_for(trial, :rises)
-        == verdict.rises_use_up_difference(plant.fed_at(trial.rate_kg_h), trial.order)
+        == verdict.rises_use_up_difference(plant.fed_at(rate_of(trial)), order_of(trial))
     }
 
     invariant if goal == :least_steam {
-      every trial in found.trials { trial.rate_kg_h == plant.feed.rate_kg_h }
+      every trial in found.trials { rate_of(trial) == plant.feed.rate_kg_h }
     }
 
     invariant if goal == :least_steam {
-      every entry in found.ranked { entry.rate_kg_h == plant.feed.rate_kg_h }
+      every entry in found.ranked { entry.run().rate_kg_h == plant.feed.rate_kg_h }
     }
 
     invariant counts_all(found)
-    invariant every entry in found.ranked {
-      is_usable(plant.fed_at(entry.rate_kg_h), entry.order, entry.balance)
-    }
+    invariant every entry in found.ranked { can_run(plant, entry.run()) }
 
     invariant min(found.usable_count, limit) <= found.ranked.size <= found.usable_count
     invariant is_from_trials(found.ranked, found.trials)
@@ -129,43 +125,40 @@ pub fn judge(plant: Plant, order: Order, goal: Goal) -> Trial {
   require order.vessels.size == plant.vessels.size > 0
   require if goal == :most_feed { plant.feed.rate_kg_h <= rates.max_start }
 
-  claim result.order == order
-  claim identical(result.outcome, verdict.try_order(plant.fed_at(result.rate_kg_h), order))
-  claim if result.outcome is :usable(balance) {
-    is_usable(plant.fed_at(result.rate_kg_h), order, balance)
-  }
+  claim order_of(result) == order
+  claim identical(verdict_of(result), verdict.try_order(plant.fed_at(rate_of(result)), order))
+  claim if result is :usable(entry) { can_run(plant, entry.run()) }
 
   claim if goal == :least_steam {
-    result.rate_kg_h == plant.feed.rate_kg_h
-      and identical(result.outcome, verdict.try_order(plant, order))
+    result is not :usable(:at_most_feed(_))
+      and rate_of(result) == plant.feed.rate_kg_h
+      and identical(verdict_of(result), verdict.try_order(plant, order))
   }
 
   claim if goal == :most_feed {
     if capacity.most_feed(plant, order) is some(most) {
-      result.outcome is :usable(_)
-        and result.rate_kg_h == most.rate_kg_h
-        and identical(result.limited_by, most.limited_by)
+      identical(result, :usable(:at_most_feed(most)))
     } else {
-      result.outcome is :rejected(_) and result.rate_kg_h == rates.starting_kg_h(plant)
+      result is :rejected(entry) and entry.rate_kg_h == rates.starting_kg_h(plant)
     }
   }
 
-  if goal == :least_steam {
-    return Trial {
-      order,
-      rate_kg_h: plant.feed.rate_kg_h,
-      outcome: verdict.try_order(plant, order),
-    }
-  }
+  if goal == :least_steam { return judge_as_fed(plant, order) }
+  if capacity.most_feed(plant, order) is some(most) { return :usable(:at_most_feed(most)) }
 
-  MostFeed { rate_kg_h, limited_by } = capacity.most_feed(plant, order) else {
-    start = rates.starting(plant)
-    prove rates.trials(start).has(start)  // So the order doesn't run there.
-    outcome = capacity.try_at(plant, order, start)
-    return Trial { order, rate_kg_h: rates.in_kg_h(plant, start), outcome }
-  }
+  start = rates.starting(plant)
+  prove rates.trials(start).has(start)  // So the order doesn't run there.
+  prove capacity.try_at(plant, order, start) is :rejected(_)
+  judge_as_fed(plant.fed_at(rates.in_kg_h(plant, start)), order)
+}
 
-  Trial { order, rate_kg_h, outcome: verdict.try_order(plant.fed_at(rate_kg_h), order), limited_by }
+fn judge_as_fed(plant: Plant, order: Order) -> Trial {
+  require order.vessels.size == plant.vessels.size > 0
+
+  match runs.outcome_of(plant, order) {
+    :usable(run) => :usable(:at_file_rate(run))
+    :rejected(entry) => :rejected(entry)
+  }
 }
 
 // With an order's most feed in the file, the ordinary comparison finds it usable, with the very
@@ -173,9 +166,9 @@ pub fn judge(plant: Plant, order: Order, goal: Goal) -> Trial {
 pub proof fn most_feed_can_be_used(plant: Plant, order: Order) {
   require order.vessels.size == plant.vessels.size > 0, plant.feed.rate_kg_h <= rates.max_start
 
-  claim if judge(plant, order, :most_feed) returns most and most.outcome is :usable(balance) {
-    judge(plant.fed_at(most.rate_kg_h), order, :least_steam).outcome is :usable(same)
-      and identical(same, balance)
+  claim if judge(plant, order, :most_feed) returns :usable(most) {
+    judge(plant.fed_at(most.run().rate_kg_h), order, :least_steam) is :usable(same)
+      and identical(same.run().balance, most.run().balance)
   }
 }
 
@@ -186,25 +179,46 @@ pub proof fn starting_rate_is_never_lost(plant: Plant, order: Order) {
   spec start = rates.starting(plant)
   claim if judge(plant, order, :most_feed) returns most {
     if capacity.try_at(plant, order, start) is :usable(_) {
-      most.outcome is :usable(_)
-        and most.rate_kg_h >= rates.in_kg_h(plant, start) >= plant.feed.rate_kg_h
+      most is :usable(entry)
+        and entry.run().rate_kg_h >= rates.in_kg_h(plant, start) >= plant.feed.rate_kg_h
     }
   }
 }
 
+spec fn order_of(trial: Trial) -> Order {
+  match trial {
+    :usable(entry) => entry.run().order
+    :rejected(entry) => entry.order
+  }
+}
+
+spec fn rate_of(trial: Trial) -> Positive {
+  match trial {
+    :usable(entry) => entry.run().rate_kg_h
+    :rejected(entry) => entry.rate_kg_h
+  }
+}
+
+spec fn verdict_of(trial: Trial) -> Verdict {
+  match trial {
+    :usable(entry) => :usable(entry.run().balance)
+    :rejected(entry) => :rejected(entry.reason)
+  }
+}
+
 pub spec fn has_every_order(plant: Plant, trials: [Trial]) -> Bool {
-  trials.all(trial => trial.order.vessels.size == plant.vessels.size) and every order: Order {
+  trials.all(trial => order_of(trial).vessels.size == plant.vessels.size) and every order: Order {
     if order.vessels.size == plant.vessels.size { times_tried(trials, order) == 1 }
   }
 }
 
 spec fn times_tried(trials: [Trial], order: Order) -> Int {
-  trials.count(trial => trial.order.vessels == order.vessels)
+  trials.count(trial => order_of(trial).vessels == order.vessels)
 }
 
 // Each trial is counted once, as usable or under the cause of its rejection.
 pub spec fn counts_all(found: Comparison) -> Bool {
-  found.usable_count == found.trials.count(trial => trial.outcome is :usable(_))
+  found.usable_count == found.trials.count(trial => trial is :usable(_))
     and found.usable_count + found.rejection_counts.values().sum() == found.trials.size
     and every cause: Cause {
       (found.rejection_counts.get(cause) else 0)
@@ -213,67 +227,62 @@ pub spec fn counts_all(found: Comparison) -> Bool {
 }
 
 pub spec fn is_rejected_for(trial: Trial, cause: Cause) -> Bool {
-  trial.outcome is :rejected(reason) and verdict.cause_of(reason) == cause
+  trial is :rejected(entry) and verdict.cause_of(entry.reason) == cause
 }
 
 // No order is above one that uses less steam.
 spec fn is_by_steam(ranked: [Ranked]) -> Bool {
   every lower in 0..ranked.size {
     every upper in 0..lower {
-      not (ranked[lower].balance.steam < ranked[upper].balance.steam)
+      not (ranked[lower].run().balance.steam < ranked[upper].run().balance.steam)
     }
   }
 }
 
 // The order takes more feed than this, or just as much on no more steam.
 spec fn is_as_good(entry: Ranked, rate_kg_h: F64, steam: F64) -> Bool {
-  entry.rate_kg_h > rate_kg_h or (entry.rate_kg_h == rate_kg_h and entry.balance.steam <= steam)
+  entry.run().rate_kg_h > rate_kg_h
+    or (entry.run().rate_kg_h == rate_kg_h and entry.run().balance.steam <= steam)
 }
 
 spec fn is_best_first(ranked: [Ranked]) -> Bool {
   every lower in 0..ranked.size {
     every upper in 0..lower {
-      is_as_good(ranked[upper], ranked[lower].rate_kg_h, ranked[lower].balance.steam)
+      is_as_good(ranked[upper], ranked[lower].run().rate_kg_h, ranked[lower].run().balance.steam)
     }
   }
 }
 
 spec fn is_entry_for(entry: Ranked, trial: Trial) -> Bool {
-  entry.order == trial.order
-    and identical(entry.rate_kg_h, trial.rate_kg_h)
-    and identical(entry.limited_by, trial.limited_by)
-    and trial.outcome is :usable(balance)
-    and identical(entry.balance, balance)
+  trial is :usable(tried) and identical(entry, tried)
 }
 
 pub spec fn is_from_trials(ranked: [Ranked], trials: [Trial]) -> Bool {
-  ranked.all_distinct(entry => entry.order) and every entry in ranked {
+  ranked.all_distinct(entry => entry.run().order) and every entry in ranked {
     any trial in trials { is_entry_for(entry, trial) }
   }
 }
 
 pub spec fn leaves_out_no_better(ranked: [Ranked], trials: [Trial]) -> Bool {
   every trial in trials {
-    if trial.outcome is :usable(balance) {
+    if trial is :usable(tried) {
       ranked.any(entry => is_entry_for(entry, trial))
-        or ranked.all(entry => is_as_good(entry, trial.rate_kg_h, balance.steam))
+        or ranked.all(entry => is_as_good(entry, tried.run().rate_kg_h, tried.run().balance.steam))
     }
   }
 }
 
 pub spec fn lists_first_rejected(found: Comparison, limit: Int) -> Bool {
-  rejected = found.trials.filter(trial => trial.outcome is :rejected(_))
+  rejected = found.trials.filter(trial => trial is :rejected(_))
   found.rejected.size == min(rejected.size, limit) and every at, entry in found.rejected {
-    entry.order == rejected[at].order
-      and rejected[at].outcome is :rejected(reason)
-      and identical(entry.reason, reason)
+    rejected[at] is :rejected(tried) and identical(entry, tried)
   }
 }
 
 fn Comparison.record(edit self, take trial: Trial, limit: Int) {
   require limit > 0
-  proved require every entry in @ranked { entry.balance.steam > 0.0 }
-  proved require if trial.outcome is :usable(balance) { balance.steam > 0.0 }
+  proved require every entry in @ranked { entry.run().balance.steam > 0.0 }
+  proved require if trial is :usable(entry) { entry.run().balance.steam > 0.0 }
 
   claim identical(@trials, old @trials + [old trial])
   claim @goal == old @goal
@@ -284,7 +293,7 @@ fn Comparison.record(edit self, take trial: Trial, limit: Int) {
   claim if counts_all(old self) { counts_all(self) }
   claim if lists_first_rejected(old self, limit) { lists_first_rejected(self, limit) }
   claim if is_from_trials(old @ranked, old @trials)
-      and times_tried(old @trials, old trial.order) == 0 {
+      and times_tried(old @trials, order_of(old trial)) == 0 {
     is_from_trials(@ranked, @trials)
   }
 
@@ -293,16 +302,15 @@ fn Comparison.record(edit self, take trial: Trial, limit: Int) {
   }
 
   @trials = proof_only(@trials + [trial])
-  Trial { order, rate_kg_h, outcome, limited_by } = take trial
-  match take outcome {
-    :usable(balance) => {
+  match take trial {
+    :usable(entry) => {
       @usable_count += 1
-      @ranked.push(Ranked { order, rate_kg_h, balance, limited_by })
+      @ranked.push(entry)
       if @ranked.size / 2 >= limit { keep_best(edit @ranked, limit) }
     }
-    :rejected(reason) => {
-      @rejection_counts.get_or_insert(verdict.cause_of(reason), 0) += 1
-      if @rejected.size < limit { @rejected.push(Rejected { order, reason }) }
+    :rejected(entry) => {
+      @rejection_counts.get_or_insert(verdict.cause_of(entry.reason), 0) += 1
+      if @rejected.size < limit { @rejected.push(entry) }
     }
   }
 }
@@ -311,12 +319,12 @@ fn Comparison.record(edit self, take trial: Trial, limit: Int) {
 // were tried.
 fn keep_best(edit ranked: List<Ranked>, limit: Int) {
   require limit > 0
-  proved require every entry in ranked { entry.balance.steam > 0.0 }  // So none is a NaN.
+  proved require every entry in ranked { entry.run().balance.steam > 0.0 }  // So none is a NaN.
 
   claim is_best_first(ranked)
   claim ranked.size == min(old ranked.size, limit)
-  claim if (old ranked).all_distinct(entry => entry.order) {
-    ranked.all_distinct(entry => entry.order)
+  claim if (old ranked).all_distinct(entry => entry.run().order) {
+    ranked.all_distinct(entry => entry.run().order)
   }
 
   claim every rate: F64 {
@@ -327,14 +335,14 @@ fn keep_best(edit ranked: List<Ranked>, limit: Int) {
 
   claim every earlier in old ranked {
     ranked.any(entry => identical(entry, earlier))
-      or is_outranked(earlier.rate_kg_h, earlier.balance.steam, ranked, limit)
+      or is_outranked(earlier.run().rate_kg_h, earlier.run().balance.steam, ranked, limit)
   }
 
   claim every entry in ranked {
     any earlier in old ranked { identical(entry, earlier) }
   }
 
-  ranked.sort_by(entry => (-entry.rate_kg_h, entry.balance.steam))
+  ranked.sort_by(entry => (-entry.run().rate_kg_h, entry.run().balance.steam))
   prove every rate: F64 {
     every steam: F64 {
       if is_outranked(rate, steam, old ranked, limit) {
@@ -346,7 +354,7 @@ fn keep_best(edit ranked: List<Ranked>, limit: Int) {
   }
 
   prove every at in limit..ranked.size {
-    is_outranked(ranked[at].rate_kg_h, ranked[at].balance.steam, ranked[..limit], limit)
+    is_outranked(ranked[at].run().rate_kg_h, ranked[at].run().balance.steam, ranked[..limit], limit)
   }
 
   ranked.truncate(limit)

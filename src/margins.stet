@@ -1,47 +1,38 @@
 // Works out how a ranked order runs once a safety margin is taken off its most feed. This comes
 // after the ranking, so a margin can't change that.
 import ./capacity
-import ./comparison { Ranked }
 import ./orders { Order }
 import ./plant as plants { Plant, Positive }
 import ./rates { Steps, in_kg_h, max_steps }
-import ./verdict { Rejection }
+import ./runs { Outcome, Run }
+import ./verdict
 
 // How far to stay below a most feed, in percent.
 pub type Margin = Int where 1 <= it <= 50, "must be from 1 to 50"
 
-// An order at its rate to run at. A slower feed doesn't always run, so it may be rejected there.
-pub type Run = usable(Ranked) | rejected(rate_kg_h: Positive, reason: Rejection)
+// A ranked order at its rate to run at. A slower feed doesn't always run, so it may be rejected
+// there. With no margin, it runs just as it was ranked.
+pub fn apply(plant: Plant, ranked: Run, margin: Margin?) -> Outcome<Run> {
+  require ranked.order.vessels.size == plant.vessels.size > 0
 
-// With no margin, the order runs just as it was ranked.
-pub fn run_of(plant: Plant, entry: Ranked, margin: Margin?) -> Run {
-  require entry.order.vessels.size == plant.vessels.size > 0
-
-  claim if margin is none { result is :usable(run) and identical(run, entry) }
+  claim if margin is none { identical(result, :usable(ranked)) }
 
   // With a margin, it's just what the ordinary report would say of the order at the slower rate.
   claim if margin is some(percent) {
-    slower = less_margin(plant, entry.rate_kg_h, percent)
-    outcome = verdict.try_order(plant.fed_at(slower), entry.order)
-    match result {
-      :usable(run) => run.order == entry.order
-        and run.rate_kg_h == slower
-        and identical(outcome, :usable(run.balance))
-      :rejected(rate_kg_h, reason) => rate_kg_h == slower and identical(outcome, :rejected(reason))
-    }
+    slower = less_margin(plant, ranked.rate_kg_h, percent)
+    runs.records(
+      result,
+      ranked.order,
+      slower,
+      verdict.try_order(plant.fed_at(slower), ranked.order),
+    )
   }
 
   // A margin never leads to figures that scorch the sauce, or that the plant can't run.
-  claim if margin is not none and result is :usable(run) {
-    verdict.is_usable(plant.fed_at(run.rate_kg_h), run.order, run.balance)
-  }
+  claim if margin is not none and result is :usable(run) { runs.can_run(plant, run) }
 
-  percent = margin else return :usable(entry)
-  rate_kg_h = less_margin(plant, entry.rate_kg_h, percent)
-  match verdict.try_order(plant.fed_at(rate_kg_h), entry.order) {
-    :usable(balance) => :usable(Ranked { order: entry.order, rate_kg_h, balance, limited_by: none })
-    :rejected(reason) => :rejected(rate_kg_h, reason)
-  }
+  percent = margin else return :usable(ranked)
+  runs.outcome_of(plant.fed_at(less_margin(plant, ranked.rate_kg_h, percent)), ranked.order)
 }
 
 // A most feed less the margin, rounded down to a step, and at least one step. It's worked out in
@@ -75,9 +66,9 @@ pub proof fn whole_margin_is_kept(plant: Plant, order: Order, margin: Margin) {
   require order.vessels.size == plant.vessels.size > 0, plant.feed.rate_kg_h <= rates.max_start
 
   claim if capacity.most_feed(plant, order) returns some(found) {
-    if less_margin(plant, found.rate_kg_h, margin) returns run_at {
+    if less_margin(plant, found.run.rate_kg_h, margin) returns run_at {
       any most: Steps {
-        found.rate_kg_h == in_kg_h(plant, most) and any steps: Steps {
+        found.run.rate_kg_h == in_kg_h(plant, most) and any steps: Steps {
           run_at == in_kg_h(plant, steps) and (steps == 1 or 100 * (most - steps) >= margin * most)
         }
       }
@@ -87,6 +78,6 @@ pub proof fn whole_margin_is_kept(plant: Plant, order: Order, margin: Margin) {
   // The search goes no further than the steps that `less_margin` is proved for.
   rates.trials_are_within_max_steps(plant)
   if capacity.most_feed(plant, order) is some(found) {
-    prove any most in 1..=max_steps { in_kg_h(plant, most) == found.rate_kg_h }
+    prove any most in 1..=max_steps { in_kg_h(plant, most) == found.run.rate_kg_h }
   }
 }

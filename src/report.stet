@@ -2,13 +2,14 @@
 part proofs/report
 
 import unicode { Align }
-import ./capacity
-import ./comparison { Comparison, Goal, Ranked, Rejected }
-import ./margins { Margin, run_of }
+import ./capacity { Limit }
+import ./comparison { Comparison, Goal, Ranked }
+import ./margins { Margin }
 import ./orders { Order }
 import ./plant as plants { Plant }
 import ./pumps { Pump }
 import ./rates
+import ./runs { Run }
 import ./verdict { Cause, Rejection }
 
 pub const rises_announcement = "Boiling point rises use up the available temperature difference of "
@@ -21,14 +22,14 @@ pub fn write(
   margin: Margin? = none,
 ) -> Text {
   require margin is none or found.goal == :most_feed
-  require every entry in found.ranked { entry.order.vessels.size == plant.vessels.size > 0 }
+  require every entry in found.ranked { entry.run().order.vessels.size == plant.vessels.size > 0 }
 
   // It has the summary and the ranking. Unless it's brief, it has the sheet of each ranked order
   // that runs with the margin, as they all do with none.
   claim result.contains(summary(plant, found))
   claim if not found.ranked.is_empty() { result.contains(ranking(plant, found, margin)) }
   claim every at, entry in found.ranked {
-    if not is_brief and run_of(plant, entry, margin) is :usable(run) {
+    if not is_brief and margins.apply(plant, entry.run(), margin) is :usable(run) {
       result.contains(balance_sheet(plant, found.goal, at + 1, run))
     }
   }
@@ -40,7 +41,7 @@ pub fn write(
   claim never uses pump_place except [ranking, balance_sheet]
   claim before balance_sheet(_, _, rank, entry) {
     found.ranked.get(rank - 1) is some(ranked)
-      and run_of(plant, ranked, margin) is :usable(run)
+      and margins.apply(plant, ranked.run(), margin) is :usable(run)
       and identical(entry, run)
   }
 
@@ -62,12 +63,12 @@ pub fn write(
   if not is_brief {
     for at, entry in found.ranked {
       invariant every done in 0..at {
-        if run_of(plant, found.ranked[done], margin) is :usable(run) {
+        if margins.apply(plant, found.ranked[done].run(), margin) is :usable(run) {
           sections.has(balance_sheet(plant, found.goal, done + 1, run))
         }
       }
 
-      if run_of(plant, entry, margin) is :usable(run) {
+      if margins.apply(plant, entry.run(), margin) is :usable(run) {
         sections.push(balance_sheet(plant, found.goal, at + 1, run))
       }
     }
@@ -93,7 +94,7 @@ pub proof fn used_up_rises_are_announced(plant: Plant, limit: Int, is_brief: Boo
 
   if comparison.compare(plant, limit) returns found {
     prove found.trials.all(trial => comparison.is_rejected_for(trial, :rises))
-    prove found.trials.count(trial => trial.outcome is :usable(_)) == 0
+    prove found.trials.count(trial => trial is :usable(_)) == 0
   }
 }
 
@@ -195,14 +196,14 @@ fn ranking_row(plant: Plant, goal: Goal, margin: Margin?, rank: Int, entry: Rank
 
   // Whatever the margin, it has the order's own rank, and any most feed and limit.
   claim result.size == if margin is not none { 11 } else if goal == :most_feed { 10 } else { 7 }
-  claim result[0] == "{rank}" and result[1] == route(plant, entry.order.vessels)
+  claim result[0] == "{rank}" and result[1] == route(plant, entry.run().order.vessels)
   claim if goal == :most_feed {
-    result[2] == rate(plant, entry.rate_kg_h)
-      and result[result.size - 2] == name_limit(plant, entry.limited_by)
+    result[2] == rate(plant, entry.run().rate_kg_h)
+      and result[result.size - 2] == limit_cell(plant, entry)
   }
 
   // It has the order's own steam and pumps, at any rate to run at.
-  claim if run_of(plant, entry, margin) is :usable(run) {
+  claim if margins.apply(plant, entry.run(), margin) is :usable(run) {
     result[if goal == :most_feed { result.size - 6 } else { 2 }] == rate(plant, run.balance.steam)
       and result[result.size - 1]
         == pump_list(plant, pumps.extra_pumps(run.order, run.balance.stages))
@@ -210,15 +211,15 @@ fn ranking_row(plant: Plant, goal: Goal, margin: Margin?, rank: Int, entry: Rank
   }
 
   // Nobody is given a rate at which the order doesn't run, or any figure for it.
-  claim if run_of(plant, entry, margin) is :rejected(_, _) {
+  claim if margins.apply(plant, entry.run(), margin) is :rejected(_) {
     result[3] == "none" and result[10] == "-" and every at in 4..9 { result[at] == "-" }
   }
 
-  var row: List<Text> = ["{rank}", route(plant, entry.order.vessels)]
-  if goal == :most_feed { row.push(rate(plant, entry.rate_kg_h)) }
+  var row: List<Text> = ["{rank}", route(plant, entry.run().order.vessels)]
+  if goal == :most_feed { row.push(rate(plant, entry.run().rate_kg_h)) }
 
-  :usable(run) = run_of(plant, entry, margin)
-    else return row + ["none", "-", "-", "-", "-", "-", name_limit(plant, entry.limited_by), "-"]
+  :usable(run) = margins.apply(plant, entry.run(), margin)
+    else return row + ["none", "-", "-", "-", "-", "-", limit_cell(plant, entry), "-"]
 
   fed = plant.fed_at(run.rate_kg_h)
   balance = run.balance
@@ -228,22 +229,26 @@ fn ranking_row(plant: Plant, goal: Goal, margin: Margin?, rank: Int, entry: Rank
   row.push(balance.steam_temperature.to_fixed(1))
   row.push((fed.water_to_remove() / balance.steam).to_fixed(2))
   row.push(hottest_sauce(plant, run).to_fixed(1))
-  if goal == :most_feed { row.push(name_limit(plant, entry.limited_by)) }
+  if goal == :most_feed { row.push(limit_cell(plant, entry)) }
   row.push(pump_list(plant, pumps.extra_pumps(run.order, balance.stages)))
   row
 }
 
-fn name_limit(plant: Plant, limited_by: Rejection?) -> Text {
-  reason = limited_by else return "end of search"
-  match capacity.limit_of(reason) {
-    :steam_supply => "steam supply"
-    :scorching(vessel) => "scorching in {plant.vessels[vessel].name}"
-    :steam_and_scorching => "steam and scorching"
-    :off_the_boil(vessel) => "{plant.vessels[vessel].name} off the boil"
-    :flashing => "flashing"
+fn limit_cell(plant: Plant, entry: Ranked) -> Text {
+  if entry is :at_most_feed(most) { name_limit(plant, most.limited_by) } else { "-" }
+}
+
+fn name_limit(plant: Plant, limit: Limit) -> Text {
+  match limit {
     :rises => "rises"
+    :scorching_feed => "scorching feed"
+    :flashing => "flashing"
+    :off_the_boil(vessel) => "{plant.vessels[vessel].name} off the boil"
+    :steam_supply => "steam supply"
+    :steam_and_scorching => "steam and scorching"
+    :scorching(vessel) => "scorching in {plant.vessels[vessel].name}"
     :no_balance => "no balance"
-    :scorching_feed => panic("a feed that scorches doesn't run at any rate")
+    :end_of_search => "end of search"
   }
 }
 
@@ -254,9 +259,9 @@ fn pump_list(plant: Plant, needed: [Pump]) -> Text {
   if places.is_empty() { "none" } else { places.join(", ") }
 }
 
-fn hottest_sauce(plant: Plant, entry: Ranked) -> F64 {
+fn hottest_sauce(plant: Plant, run: Run) -> F64 {
   var hottest: F64 = plant.feed.temperature_c
-  for stage in entry.balance.stages { hottest = max(hottest, stage.sauce_temperature()) }
+  for stage in run.balance.stages { hottest = max(hottest, stage.sauce_temperature()) }
   hottest
 }
 
@@ -264,13 +269,13 @@ fn hottest_sauce(plant: Plant, entry: Ranked) -> F64 {
 // do.
 fn unusable_with_margin(plant: Plant, found: Comparison, margin: Margin?) -> Text? {
   claim (result is none)
-    == every entry in found.ranked { run_of(plant, entry, margin) is :usable(_) }
+    == every entry in found.ranked { margins.apply(plant, entry.run(), margin) is :usable(_) }
 
   var rows = List<List<Text>>()
   for entry in found.ranked {
-    if run_of(plant, entry, margin) is :rejected(rate_kg_h, reason) {
-      why = "at {rate(plant, rate_kg_h)} kg/h, {explain(plant, reason)}"
-      rows.push([route(plant, entry.order.vessels), why])
+    if margins.apply(plant, entry.run(), margin) is :rejected(slower) {
+      why = "at {rate(plant, slower.rate_kg_h)} kg/h, {explain(plant, slower.reason)}"
+      rows.push([route(plant, slower.order.vessels), why])
     }
   }
 
@@ -336,9 +341,9 @@ fn explain(plant: Plant, reason: Rejection) -> Text {
 }
 
 // Shows each vessel in the order that the sauce visits them, and then the pumps.
-fn balance_sheet(plant: Plant, goal: Goal, rank: Int, entry: Ranked) -> Text {
+fn balance_sheet(plant: Plant, goal: Goal, rank: Int, run: Run) -> Text {
   // It ends with a line for each pump that's needed, and names no other.
-  claim result.ends_with(pump_lines(plant, entry))
+  claim result.ends_with(pump_lines(plant, run))
   claim never uses pump_place except [pump_lines]
 
   var rows: List<List<Text>> = [
@@ -346,12 +351,12 @@ fn balance_sheet(plant: Plant, goal: Goal, rank: Int, entry: Ranked) -> Text {
     ["", "°C", "°C", "kPa abs", "°C", "kg/h", "kg/h", "kg/h", "°Brix", "kW"],
   ]
 
-  stages = entry.balance.stages
-  for vessel in entry.order.vessels {
+  stages = run.balance.stages
+  for vessel in run.order.vessels {
     stage = stages[vessel]
     rows.push([
       plant.vessels[vessel].name,
-      entry.balance.heating_temperature(vessel).to_fixed(1),
+      run.balance.heating_temperature(vessel).to_fixed(1),
       stage.sauce_temperature().to_fixed(1),
       stage.pressure().to_fixed(1),
       stage.rise.to_fixed(1),
@@ -363,31 +368,31 @@ fn balance_sheet(plant: Plant, goal: Goal, rank: Int, entry: Ranked) -> Text {
     ])
   }
 
-  var text = "Rank {rank}: {route(plant, entry.order.vessels)}, "
-  if goal == :most_feed { text.add("fed {rate(plant, entry.rate_kg_h)} kg/h, ") }
-  text.add("with {rate(plant, entry.balance.steam)} kg/h of steam\n")
+  var text = "Rank {rank}: {route(plant, run.order.vessels)}, "
+  if goal == :most_feed { text.add("fed {rate(plant, run.rate_kg_h)} kg/h, ") }
+  text.add("with {rate(plant, run.balance.steam)} kg/h of steam\n")
   text.add(unicode.format_table(rows, [Align.left] + List.filled(rows[0].size - 1, Align.right)))
-  text + pump_lines(plant, entry)
+  text + pump_lines(plant, run)
 }
 
-fn pump_lines(plant: Plant, entry: Ranked) -> Text {
-  claim result == pumps.extra_pumps(entry.order, entry.balance.stages)
-    .flat_map(pump => pump_line(plant, entry, pump).bytes)
+fn pump_lines(plant: Plant, run: Run) -> Text {
+  claim result == pumps.extra_pumps(run.order, run.balance.stages)
+    .flat_map(pump => pump_line(plant, run, pump).bytes)
 
   var text = ""
-  for pump in pumps.extra_pumps(entry.order, entry.balance.stages) {
-    text.add(pump_line(plant, entry, pump))
+  for pump in pumps.extra_pumps(run.order, run.balance.stages) {
+    text.add(pump_line(plant, run, pump))
   }
 
   text
 }
 
-fn pump_line(plant: Plant, entry: Ranked, pump: Pump) -> Text {
+fn pump_line(plant: Plant, run: Run, pump: Pump) -> Text {
   claim result.starts_with(
     "Extra pump: {plant.vessels[pump.from].name} → {plant.vessels[pump.to].name}, "
   )
 
-  stages = entry.balance.stages
+  stages = run.balance.stages
   lift = stages[pump.to].pressure() - stages[pump.from].pressure()
   "Extra pump: {pump_place(plant, pump)}, against {lift.to_fixed(1)} kPa\n"
 }

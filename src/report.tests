@@ -199,7 +199,7 @@ test "each limit has its short name" {
     (Rejection.unsolved, "no balance"),
   )
 
-  expect name_limit(kicap(), reason) == name
+  expect name_limit(kicap(), capacity.limit_of(reason)) == name
 }
 
 test "each rejected order is counted under its own reason, and listed with it" {

@@ -9,9 +9,9 @@ spec fn is_outranked(rate: F64, steam: F64, ranked: [Ranked], limit: Int) -> Boo
 // Every usable order so far is still in the list, unless it's outranked.
 spec fn has_contenders(ranked: [Ranked], trials: [Trial], limit: Int) -> Bool {
   every trial in trials {
-    if trial.outcome is :usable(balance) {
+    if trial is :usable(tried) {
       ranked.any(entry => is_entry_for(entry, trial))
-        or is_outranked(trial.rate_kg_h, balance.steam, ranked, limit)
+        or is_outranked(tried.run().rate_kg_h, tried.run().balance.steam, ranked, limit)
     }
   }
 }

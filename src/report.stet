@@ -9,10 +9,13 @@ import ./orders { Order }
 import ./plant as plants { Plant }
 import ./pumps { Pump }
 import ./rates
-import ./runs { Run }
+import ./runs { Outcome, Run }
 import ./verdict { Cause, Rejection }
 
 pub const rises_announcement = "Boiling point rises use up the available temperature difference of "
+
+// A ranked order as the report lists it. Its figures are the outcome's, at any rate to run at.
+type Listed { rank: Int, ranked: read Ranked, outcome: Outcome<Run> }
 
 // A brief report leaves out the balance of each ranked order.
 pub fn write(
@@ -24,10 +27,12 @@ pub fn write(
   require margin is none or found.goal == :most_feed
   require every entry in found.ranked { entry.run().order.vessels.size == plant.vessels.size > 0 }
 
+  spec expected = listing(plant, found, margin)
+
   // It has the summary and the ranking. Unless it's brief, it has the sheet of each ranked order
   // that runs with the margin, as they all do with none.
   claim result.contains(summary(plant, found))
-  claim if not found.ranked.is_empty() { result.contains(ranking(plant, found, margin)) }
+  claim if not found.ranked.is_empty() { result.contains(ranking(plant, found, margin, expected)) }
   claim every at, entry in found.ranked {
     if not is_brief and margins.apply(plant, entry.run(), margin) is :usable(run) {
       result.contains(balance_sheet(plant, found.goal, at + 1, run))
@@ -35,7 +40,7 @@ pub fn write(
   }
 
   // If a listed order doesn't run with the margin, the report says why.
-  claim if unusable_with_margin(plant, found, margin) is some(section) { result.contains(section) }
+  claim if unusable_with_margin(plant, expected) is some(section) { result.contains(section) }
 
   // Pumps are only named for the ranking, and for the sheets of ranked orders.
   claim never uses pump_place except [ranking, balance_sheet]
@@ -56,26 +61,50 @@ pub fn write(
       or (found.goal == :most_feed and identical(amount, rates.starting_kg_h(plant)))
   }
 
+  listed = listing(plant, found, margin)
   var sections: List<Text> = [summary(plant, found)]
-  if not found.ranked.is_empty() { sections.push(ranking(plant, found, margin)) }
-  if unusable_with_margin(plant, found, margin) is some(section) { sections.push(section) }
+  if not listed.is_empty() { sections.push(ranking(plant, found, margin, listed)) }
+  if unusable_with_margin(plant, listed) is some(section) { sections.push(section) }
   if not found.rejected.is_empty() { sections.push(rejections(plant, found)) }
   if not is_brief {
-    for at, entry in found.ranked {
+    for at, entry in listed {
       invariant every done in 0..at {
-        if margins.apply(plant, found.ranked[done].run(), margin) is :usable(run) {
+        if listed[done].outcome is :usable(run) {
           sections.has(balance_sheet(plant, found.goal, done + 1, run))
         }
       }
 
-      if margins.apply(plant, entry.run(), margin) is :usable(run) {
-        sections.push(balance_sheet(plant, found.goal, at + 1, run))
+      if entry.outcome is :usable(run) {
+        sections.push(balance_sheet(plant, found.goal, entry.rank, run))
       }
     }
   }
 
   proof joined_has_each(sections.map(section => section.bytes), "\n")
   sections.join("\n")
+}
+
+// A margin takes a solve for each order, so it's applied here, once for the whole report.
+fn listing(plant: Plant, found: Comparison, margin: Margin?) -> List<Listed> {
+  require every entry in found.ranked { entry.run().order.vessels.size == plant.vessels.size > 0 }
+
+  claim result.size == found.ranked.size
+  claim every at, ranked in found.ranked {
+    result[at].rank == at + 1
+      and identical(result[at].ranked, ranked)
+      and identical(result[at].outcome, margins.apply(plant, ranked.run(), margin))
+  }
+
+  var listed = List<Listed>()
+  for at, ranked in found.ranked {
+    listed.push(Listed {
+      rank: at + 1,
+      ranked,
+      outcome: margins.apply(plant, ranked.run(), margin),
+    })
+  }
+
+  listed
 }
 
 // From the plant to the page: if the rises use up the difference in every order, the report on it
@@ -139,20 +168,16 @@ table describe(cause: Cause) -> Str {
   :unsolved      => "unsolved"
 }
 
-fn ranking(plant: Plant, found: Comparison, margin: Margin?) -> Text {
-  // Each ranked order has a row, in turn.
+fn ranking(plant: Plant, found: Comparison, margin: Margin?, listed: [Listed]) -> Text {
+  // Each listed order has a row, in turn.
   claim any unicode.format_table(rows, _) returned table_text {
-    result.contains(table_text)
-      and rows.size == 2 + found.ranked.size
-      and every at, entry in found.ranked {
-        rows[2 + at] == ranking_row(plant, found.goal, margin, at + 1, entry)
-      }
+    result.contains(table_text) and rows.size == 2 + listed.size and every at, entry in listed {
+      rows[2 + at] == ranking_row(plant, found.goal, margin, entry)
+    }
   }
 
   var rows = headings(found.goal, margin)
-  for at, entry in found.ranked {
-    rows.push(ranking_row(plant, found.goal, margin, at + 1, entry))
-  }
+  for entry in listed { rows.push(ranking_row(plant, found.goal, margin, entry)) }
 
   (title, figure_count): (Text, Int) = match (found.goal, margin) {
     (:least_steam, _) => ("Ranked by steam use", 4)
@@ -191,19 +216,20 @@ fn headings(goal: Goal, margin: Margin?) -> List<List<Text>> {
 
 // The figures are at the rate that the order runs at, but the file's rate sets their decimal
 // places.
-fn ranking_row(plant: Plant, goal: Goal, margin: Margin?, rank: Int, entry: Ranked) -> List<Text> {
+fn ranking_row(plant: Plant, goal: Goal, margin: Margin?, entry: Listed) -> List<Text> {
   require margin is none or goal == :most_feed
+  require margin is not none or entry.outcome is :usable(_)
 
   // Whatever the margin, it has the order's own rank, and any most feed and limit.
   claim result.size == if margin is not none { 11 } else if goal == :most_feed { 10 } else { 7 }
-  claim result[0] == "{rank}" and result[1] == route(plant, entry.run().order.vessels)
+  claim result[0] == "{entry.rank}" and result[1] == route(plant, entry.ranked.run().order.vessels)
   claim if goal == :most_feed {
-    result[2] == rate(plant, entry.run().rate_kg_h)
-      and result[result.size - 2] == limit_cell(plant, entry)
+    result[2] == rate(plant, entry.ranked.run().rate_kg_h)
+      and result[result.size - 2] == limit_cell(plant, entry.ranked)
   }
 
   // It has the order's own steam and pumps, at any rate to run at.
-  claim if margins.apply(plant, entry.run(), margin) is :usable(run) {
+  claim if entry.outcome is :usable(run) {
     result[if goal == :most_feed { result.size - 6 } else { 2 }] == rate(plant, run.balance.steam)
       and result[result.size - 1]
         == pump_list(plant, pumps.extra_pumps(run.order, run.balance.stages))
@@ -211,15 +237,15 @@ fn ranking_row(plant: Plant, goal: Goal, margin: Margin?, rank: Int, entry: Rank
   }
 
   // Nobody is given a rate at which the order doesn't run, or any figure for it.
-  claim if margins.apply(plant, entry.run(), margin) is :rejected(_) {
+  claim if entry.outcome is :rejected(_) {
     result[3] == "none" and result[10] == "-" and every at in 4..9 { result[at] == "-" }
   }
 
-  var row: List<Text> = ["{rank}", route(plant, entry.run().order.vessels)]
-  if goal == :most_feed { row.push(rate(plant, entry.run().rate_kg_h)) }
+  var row: List<Text> = ["{entry.rank}", route(plant, entry.ranked.run().order.vessels)]
+  if goal == :most_feed { row.push(rate(plant, entry.ranked.run().rate_kg_h)) }
 
-  :usable(run) = margins.apply(plant, entry.run(), margin)
-    else return row + ["none", "-", "-", "-", "-", "-", limit_cell(plant, entry), "-"]
+  :usable(run) = entry.outcome
+    else return row + ["none", "-", "-", "-", "-", "-", limit_cell(plant, entry.ranked), "-"]
 
   fed = plant.fed_at(run.rate_kg_h)
   balance = run.balance
@@ -229,7 +255,7 @@ fn ranking_row(plant: Plant, goal: Goal, margin: Margin?, rank: Int, entry: Rank
   row.push(balance.steam_temperature.to_fixed(1))
   row.push((fed.water_to_remove() / balance.steam).to_fixed(2))
   row.push(hottest_sauce(plant, run).to_fixed(1))
-  if goal == :most_feed { row.push(limit_cell(plant, entry)) }
+  if goal == :most_feed { row.push(limit_cell(plant, entry.ranked)) }
   row.push(pump_list(plant, pumps.extra_pumps(run.order, balance.stages)))
   row
 }
@@ -267,13 +293,12 @@ fn hottest_sauce(plant: Plant, run: Run) -> F64 {
 
 // Says why, for each listed order that doesn't run at its rate to run at. Returns none if they all
 // do.
-fn unusable_with_margin(plant: Plant, found: Comparison, margin: Margin?) -> Text? {
-  claim (result is none)
-    == every entry in found.ranked { margins.apply(plant, entry.run(), margin) is :usable(_) }
+fn unusable_with_margin(plant: Plant, listed: [Listed]) -> Text? {
+  claim (result is none) == every entry in listed { entry.outcome is :usable(_) }
 
   var rows = List<List<Text>>()
-  for entry in found.ranked {
-    if margins.apply(plant, entry.run(), margin) is :rejected(slower) {
+  for entry in listed {
+    if entry.outcome is :rejected(slower) {
       why = "at {rate(plant, slower.rate_kg_h)} kg/h, {explain(plant, slower.reason)}"
       rows.push([route(plant, slower.order.vessels), why])
     }

@@ -65,6 +65,11 @@ pub fn compare(plant: Plant, limit: Int, goal: Goal = :least_steam) -> Compariso
       and every trial in result.trials { rate_of(trial) == plant.feed.rate_kg_h }
   }
 
+  // A ranking by most feed has each order's most feed, with its limit.
+  claim if goal == :most_feed {
+    every entry in result.ranked { entry is :at_most_feed(_) }
+  }
+
   // The ranking is as long as it may be, and has usable orders, each once and with its own balance.
   claim result.ranked.size == min(result.usable_count, limit)
   claim is_from_trials(result.ranked, result.trials)

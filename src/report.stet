@@ -1,5 +1,5 @@
 // Puts a comparison into words and tables.
-part proofs/report
+part ranking, proofs/report
 
 import unicode { Align }
 import ./capacity { Limit }
@@ -166,129 +166,6 @@ table describe(cause: Cause) -> Str {
   :no_boiling    => "leaving a vessel off the boil"
   :flashing      => "flashing past the target"
   :unsolved      => "unsolved"
-}
-
-fn ranking(plant: Plant, found: Comparison, margin: Margin?, listed: [Listed]) -> Text {
-  // Each listed order has a row, in turn.
-  claim any unicode.format_table(rows, _) returned table_text {
-    result.contains(table_text) and rows.size == 2 + listed.size and every at, entry in listed {
-      rows[2 + at] == ranking_row(plant, found.goal, margin, entry)
-    }
-  }
-
-  var rows = headings(found.goal, margin)
-  for entry in listed { rows.push(ranking_row(plant, found.goal, margin, entry)) }
-
-  (title, figure_count): (Text, Int) = match (found.goal, margin) {
-    (:least_steam, _) => ("Ranked by steam use", 4)
-    (:most_feed, none) => ("Ranked by most feed", 6)
-    (:most_feed, some(percent)) => ("Ranked by most feed, with a margin of {percent}%", 7)
-  }
-
-  alignments = [Align.right, Align.left] + List.filled(figure_count, Align.right)
-  "{title}\n"
-    + unicode.format_table(rows, alignments)
-    + left_out(found.usable_count - found.ranked.size)
-}
-
-fn headings(goal: Goal, margin: Margin?) -> List<List<Text>> {
-  var rows: List<List<Text>> = match goal {
-    :least_steam => [
-      ["Rank", "Sauce order", "Steam", "Steam at", "Economy", "Hottest sauce", "Extra pumps"],
-      ["", "", "kg/h", "°C", "kg/kg", "°C"],
-    ]
-    :most_feed => [
-      [
-        "Rank", "Sauce order", "Most feed", "Product", "Steam", "Steam at", "Economy",
-        "Hottest sauce", "Limited by", "Extra pumps",
-      ],
-      ["", "", "kg/h", "kg/h", "kg/h", "°C", "kg/kg", "°C"],
-    ]
-  }
-
-  if margin is not none {
-    rows[0].insert(3, "Run at")
-    rows[1].insert(3, "kg/h")
-  }
-
-  rows
-}
-
-// The figures are at the rate that the order runs at, but the file's rate sets their decimal
-// places.
-fn ranking_row(plant: Plant, goal: Goal, margin: Margin?, entry: Listed) -> List<Text> {
-  require margin is none or goal == :most_feed
-  require margin is not none or entry.outcome is :usable(_)
-
-  // Whatever the margin, it has the order's own rank, and any most feed and limit.
-  claim result.size == if margin is not none { 11 } else if goal == :most_feed { 10 } else { 7 }
-  claim result[0] == "{entry.rank}" and result[1] == route(plant, entry.ranked.run().order.vessels)
-  claim if goal == :most_feed {
-    result[2] == rate(plant, entry.ranked.run().rate_kg_h)
-      and result[result.size - 2] == limit_cell(plant, entry.ranked)
-  }
-
-  // It has the order's own steam and pumps, at any rate to run at.
-  claim if entry.outcome is :usable(run) {
-    result[if goal == :most_feed { result.size - 6 } else { 2 }] == rate(plant, run.balance.steam)
-      and result[result.size - 1]
-        == pump_list(plant, pumps.extra_pumps(run.order, run.balance.stages))
-      and (margin is none or result[3] == rate(plant, run.rate_kg_h))
-  }
-
-  // Nobody is given a rate at which the order doesn't run, or any figure for it.
-  claim if entry.outcome is :rejected(_) {
-    result[3] == "none" and result[10] == "-" and every at in 4..9 { result[at] == "-" }
-  }
-
-  var row: List<Text> = ["{entry.rank}", route(plant, entry.ranked.run().order.vessels)]
-  if goal == :most_feed { row.push(rate(plant, entry.ranked.run().rate_kg_h)) }
-
-  :usable(run) = entry.outcome
-    else return row + ["none", "-", "-", "-", "-", "-", limit_cell(plant, entry.ranked), "-"]
-
-  fed = plant.fed_at(run.rate_kg_h)
-  balance = run.balance
-  if margin is not none { row.push(rate(plant, run.rate_kg_h)) }
-  if goal == :most_feed { row.push(rate(plant, fed.product())) }
-  row.push(rate(plant, balance.steam))
-  row.push(balance.steam_temperature.to_fixed(1))
-  row.push((fed.water_to_remove() / balance.steam).to_fixed(2))
-  row.push(hottest_sauce(plant, run).to_fixed(1))
-  if goal == :most_feed { row.push(limit_cell(plant, entry.ranked)) }
-  row.push(pump_list(plant, pumps.extra_pumps(run.order, balance.stages)))
-  row
-}
-
-fn limit_cell(plant: Plant, entry: Ranked) -> Text {
-  if entry is :at_most_feed(most) { name_limit(plant, most.limited_by) } else { "-" }
-}
-
-fn name_limit(plant: Plant, limit: Limit) -> Text {
-  match limit {
-    :rises => "rises"
-    :scorching_feed => "scorching feed"
-    :flashing => "flashing"
-    :off_the_boil(vessel) => "{plant.vessels[vessel].name} off the boil"
-    :steam_supply => "steam supply"
-    :steam_and_scorching => "steam and scorching"
-    :scorching(vessel) => "scorching in {plant.vessels[vessel].name}"
-    :no_balance => "no balance"
-    :end_of_search => "end of search"
-  }
-}
-
-fn pump_list(plant: Plant, needed: [Pump]) -> Text {
-  claim every pump in needed { result.contains(pump_place(plant, pump)) }
-
-  places = needed.map(pump => pump_place(plant, pump))
-  if places.is_empty() { "none" } else { places.join(", ") }
-}
-
-fn hottest_sauce(plant: Plant, run: Run) -> F64 {
-  var hottest: F64 = plant.feed.temperature_c
-  for stage in run.balance.stages { hottest = max(hottest, stage.sauce_temperature()) }
-  hottest
 }
 
 // Says why, for each listed order that doesn't run at its rate to run at. Returns none if they all

@@ -19,18 +19,16 @@
 Rules 3 and 7 are about one feed rate at a time. So hotter steam can raise an order's most feed, and the figures with it. With `--capacity`, "my feed" is the rate that a reason is given for: the starting rate, one step above the most feed, or the rate to run at.
 
 ## Other rules
-- The condenser is held at its temperature. The "available temperature difference" is the supply's temperature less the condenser's.
-- If an order has several balances, the first that the solver finds counts.
+- The condenser is held at its temperature, and only the steam is adjusted to hit the target.
 - The sauce may reach its scorching temperature exactly. Rises that exactly equal the available difference use it up.
 - The rises are judged for each order, at the balance that would meet the target if the steam were hot enough. The total that's printed is the one at a thousandth of the feed. If that slow feed has no balance, they're judged and printed by the file's rate alone. If the file's rate has none, they're judged by the least that the table allows, and no total is printed.
-- A rejected order with a balance gets the first of these that applies: used-up rises, a scorching feed, flashing past the target, a vessel off the boil, tables that stop too soon, scorching in a vessel, and hotter steam.
 - The vessel that a reason names is the first such one in the vapor chain.
-- An order with no balance can only be rejected for its rises or a scorching feed, and is otherwise unsolved. An order whose steam is too large to compute is unsolved too.
+- An order with no balance can only be rejected for its rises or a scorching feed, and is otherwise unsolved. An order whose steam is too large to compute is unsolved too, and so is one whose figures are out by over a millionth of the solids, of the heat that would boil the whole feed, or of a degree.
 - Steam that's hotter than a short table reaches doesn't make an order "beyond the tables". Only a vessel does, whether or not its balance scorches.
 - An order whose hotter steam would scorch the sauce is counted as scorching the sauce, and is given no vessel or temperature.
 - The steam temperature that a rejected order needs is rounded up, and is named just when the file would be accepted with that figure as its supply.
 - A scorching sauce's temperature is rounded up too, and is left out if any vessel is hotter than either table reaches.
-- Orders are tried in dictionary order of the vessels' places in the file. Ties in steam use, and rejected orders, are listed that way too. A tie in most feed goes by the steam at the most feed, even where `--margin` prints the steam at a slower one.
+- Orders are tried in dictionary order of the vessels' places in the file. Orders that tie, and rejected orders, are listed that way too. A tie in most feed first goes by the steam at the most feed, even where `--margin` prints the steam at a slower one.
 - Rates and flows have one decimal place, or three if the file's rate is under 100 kg/h, whatever an order's most feed is. The file's rate sets the step of `--capacity` too, so 99.999 kg/h starts at 100 and goes in hundredths.
 - When `--capacity` looks between the trial rates, it looks at faster rates first.
 - The limit of 10,000,000 kg/h is on the file's rate, and only with `--capacity`. A most feed may be above it.

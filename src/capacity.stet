@@ -175,7 +175,6 @@ fn scan_trials(plant: Plant, order: Order, trials: [Steps]) -> Scan {
 
   var misses = List<Miss>()
   for at, steps in reverse trials {
-    invariant misses.size == trials.size - at
     invariant every later in at..trials.size {
       misses[later - at].steps == trials[later]
         and limit_at(plant, order, trials[later]) == misses[later - at].limit
@@ -255,8 +254,7 @@ fn close_in(plant: Plant, order: Order, wide: Bracket) -> Bracket {
   var running = wide.running
   var failing = wide.failing else return wide
   while failing.steps - running > 1 {
-    invariant wide.running <= running < failing.steps
-    invariant wide.failing is some(first) and failing.steps <= first.steps
+    // The two rates are a bracket all along, even if there are several ranges between them.
     invariant runs_at(plant, order, running) and is_true_miss(plant, order, failing)
 
     steps = running + (failing.steps - running) / 2

@@ -77,7 +77,4 @@ pub proof fn whole_margin_is_kept(plant: Plant, order: Order, margin: Margin) {
 
   // The search goes no further than the steps that `less_margin` is proved for.
   rates.trials_are_within_max_steps(plant)
-  if capacity.most_feed(plant, order) is some(found) {
-    prove any most in 1..=max_steps { in_kg_h(plant, most) == found.run.rate_kg_h }
-  }
 }

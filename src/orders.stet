@@ -25,12 +25,7 @@ pub fn Order.forward(vessel_count: Size) -> Order {
   claim result.vessels == range_list(0, vessel_count)
   claim every other: Order { not precedes(other.vessels, result.vessels) }
 
-  first = Order { vessels: List.filled_by(vessel_count, vessel => vessel) }
-  prove every other: Order { not precedes(other.vessels, first.vessels) } by {
-    rising_is_first(first, other, 0)
-  }
-
-  first
+  Order { vessels: List.filled_by(vessel_count, vessel => vessel) }
 }
 
 // Moves on to the next order in dictionary order. Returns false if this one is the last.

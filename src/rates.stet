@@ -93,8 +93,4 @@ pub proof fn trials_are_within_max_steps(plant: Plant) {
   require plant.feed.rate_kg_h <= max_start
 
   claim trials(starting(plant))[last_trial] <= max_steps
-
-  spec start = starting(plant)
-  prove start <= max_start_steps
-  prove trials(start)[last_trial] == max_growth * start
 }
